@@ -1,0 +1,15 @@
+# Notes
+
+## Open questions about the spec
+- **Are all votes equal?** Taken as no. A description's vote weighs as much as its least stable clue, so a lasting id beats a passing label. A tie is two or more nodes with the same, highest total.
+- **How many votes make a match?** Taken as any lead, since the descriptions are independent so that one survivor is enough. So if the node is deleted, and another comes to fit one of its descriptions, that one is matched. A match reports its share of the vote, for callers who want more.
+- **Who works out sibling position?** The user rates it, and the tree counts it. The package can't tell that a named feature, such as `row=3`, is really a position.
+
+## Rules that always hold
+1. Every description matches my node, and no other, in the tree that it was made from.
+2. Sibling position is used only if nothing else can tell my node from some other.
+3. A tied vote is reported as ambiguous, with every node that tied.
+4. A match has more votes than any other node, and my node is lost only if no description matches anything.
+5. No two descriptions in an address rely on the same feature.
+6. Every node gets an address, however small the budget. Past its first description, the search keeps to the budget.
+7. An address that I save today reads back the same tomorrow.
