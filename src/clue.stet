@@ -1,0 +1,12 @@
+// The words that descriptions are made of.
+
+// How likely a feature is to be the same in the next version of the tree, roughly in percent.
+pub type Stability = Int where 1 <= it <= 100
+
+// Something that's true of one node. A position counts siblings from 0, and a root has no parent.
+pub type Fact = named(name: Text, value: Text) | position(Size) | root
+
+// Where to look for a fact. `up(0)` is the node itself, and `up(1)` is its parent.
+pub type Place = up(Size) | any_ancestor
+
+pub data Clue { place: Place, fact: Fact }

@@ -1,0 +1,77 @@
+// The package's copy of a user's tree: its shape, and what's known about each node.
+import ./clue { Fact, Stability }
+
+// Nodes are numbered from 0, in the order that they were added to their tree.
+pub type Node = Size
+
+// What a user says about a node. The tree counts positions itself, so `position` only rates one.
+pub type Feature = named(name: Text, value: Text, stability: Stability) | position(Stability)
+
+pub data RatedFact { fact: Fact, stability: Stability }
+
+// The tree's shape is trusted least, unless the user rates it.
+const unrated: Stability = 1
+
+type Entry { parent: Node?, facts: List<RatedFact>, child_count: Size = 0 }
+
+pub type Tree { entries: List<Entry>, root_count: Size }
+  // Parents come before their children, so there are no cycles.
+  claim every node, entry in @entries {
+    if entry.parent is some(parent) { parent < node }
+  }
+
+pub fn Tree.new() -> Tree {
+  claim result.size() == 0
+
+  Tree { entries: [], root_count: 0 }
+}
+
+pub fn Tree.size(self) -> Size { @entries.size }
+
+// Adds a node as the last child of `parent`, or as a root if that's none.
+pub fn Tree.add(edit self, parent: Node?, features: [Feature]) -> ignorable Node {
+  require if parent is some(node) { node < @size() }
+  claim result == (old self).size() and @size() == result + 1
+
+  position = if parent is some(node) { @entries[node].child_count } else { @root_count }
+  var facts = features.map(feature => rated_fact(feature, position))
+  if not features.any(feature => feature is :position(_)) {
+    facts.push(RatedFact { fact: :position(position), stability: unrated })
+  }
+
+  if parent is some(node) {
+    @entries[node].child_count += 1
+  } else {
+    @root_count += 1
+    facts.push(RatedFact { fact: :root, stability: unrated })
+  }
+
+  @entries.push(Entry { parent, facts })
+  @entries.size - 1
+}
+
+fn rated_fact(feature: Feature, position: Size) -> RatedFact {
+  match feature {
+    :named(name, value, stability) => RatedFact { fact: :named(name, value), stability }
+    :position(stability) => RatedFact { fact: :position(position), stability }
+  }
+}
+
+internal fn Tree.parent(self, node: Node) -> Node? {
+  require node < @size()
+  claim if result is some(parent) { parent < node }
+
+  @entries[node].parent
+}
+
+internal fn Tree.facts(self, node: Node) -> [RatedFact] {
+  require node < @size()
+
+  @entries[node].facts
+}
+
+internal fn Tree.has(self, node: Node, fact: Fact) -> Bool {
+  require node < @size()
+
+  @facts(node).any(rated => rated.fact == fact)
+}

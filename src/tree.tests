@@ -1,0 +1,24 @@
+test "positions are counted among siblings, in whatever order nodes are added" {
+  var tree = Tree()
+  first_root = tree.add(none, [])
+  first_child = tree.add(first_root, [])
+  second_root = tree.add(none, [])
+  cousin = tree.add(second_root, [])
+  second_child = tree.add(first_root, [])
+  expect [first_root, first_child, cousin].all(node => tree.has(node, :position(0)))
+  expect [second_root, second_child].all(node => tree.has(node, :position(1)))
+  expect tree.has(second_root, :root) and not tree.has(cousin, :root)
+  expect tree.parent(cousin) == second_root and tree.parent(first_root) is none
+}
+
+test "a position has the user's rating, or else the lowest" {
+  var tree = Tree()
+  root = tree.add(none, [])
+  plain = tree.add(root, [:named("kind", "row", 80)])
+  rated = tree.add(root, [:position(40)])
+  expect tree.facts(rated) == [RatedFact { fact: :position(1), stability: 40 }]
+  expect tree.facts(plain) == [
+    RatedFact { fact: :named("kind", "row"), stability: 80 },
+    RatedFact { fact: :position(0), stability: 1 },
+  ]
+}
