@@ -75,3 +75,26 @@ internal fn Tree.has(self, node: Node, fact: Fact) -> Bool {
 
   @facts(node).any(rated => rated.fact == fact)
 }
+
+// Returns the node that's `levels` above this one, or none if the tree doesn't go that high.
+internal fn Tree.ancestor(self, node: Node, levels: Size) -> Node? {
+  require node < @size()
+  claim result == @above(node, levels)
+
+  var at = node, left = levels
+  while left > 0 {
+    invariant at < @size() and @above(at, left) == @above(node, levels)
+
+    at = try @parent(at)
+    left -= 1
+  }
+
+  at
+}
+
+internal spec fn Tree.above(self, node: Int, levels: Int) -> Node? {
+  claim if result is some(ancestor) { ancestor <= node < @size() }
+
+  if not 0 <= node < @size() { return none }
+  if levels <= 0 { node } else { @above(try @parent(node), levels - 1) }
+}

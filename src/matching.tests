@@ -1,0 +1,41 @@
+import ./clue { Place }
+
+fn kind_at(place: Place, kind: Str) -> Clue { Clue { place, fact: :named("kind", kind) } }
+
+// 0 page
+//   1 form
+//     2 button
+//     3 row
+//       4 button
+//   5 button
+fn sample() -> Tree {
+  var tree = Tree()
+  tree.add(none, [:named("kind", "page", 90)])
+  for (parent, kind) in [(0, "form"), (1, "button"), (1, "row"), (3, "button"), (0, "button")] {
+    tree.add(parent, [:named("kind", kind, 90)])
+  }
+
+  tree
+}
+
+test "a clue looks at the node, at one ancestor or at all of them" {
+  expect nodes_fitting(sample(), [kind_at(:up(0), "button")]) == [2, 4, 5]
+  expect nodes_fitting(sample(), [kind_at(:up(1), "form")]) == [2, 3]
+  expect nodes_fitting(sample(), [kind_at(:up(2), "form")]) == [4]
+  expect nodes_fitting(sample(), [kind_at(:any_ancestor, "form")]) == [2, 3, 4]
+}
+
+test "a node has to fit every clue" {
+  buttons_in_form = [kind_at(:up(0), "button"), kind_at(:any_ancestor, "form")]
+  expect nodes_fitting(sample(), buttons_in_form) == [2, 4]
+}
+
+test "position and depth are clues too" {
+  expect nodes_fitting(sample(), [Clue { place: :up(0), fact: :position(1) }]) == [3, 5]
+  expect nodes_fitting(sample(), [Clue { place: :up(1), fact: :root }]) == [1, 5]
+}
+
+test "nothing is above a root, or in an empty tree" {
+  expect nodes_fitting(sample(), [kind_at(:up(each(4, 1 << 56)), "page")]).is_empty()
+  expect nodes_fitting(Tree(), [kind_at(:any_ancestor, "page")]).is_empty()
+}
