@@ -1,0 +1,7 @@
+// What a user keeps, in order to find a node again.
+import ./clue { Clue, Stability }
+
+// A node fits a description if all of the clues are true of it. `weight` is what its vote is worth.
+pub data Description { clues: List<Clue>, weight: Stability } where clues.size > 0
+
+pub data Address { descriptions: List<Description> } where descriptions.size > 0
