@@ -1,0 +1,74 @@
+// Everything that can be said about a node, and how likely each clue is to stay true.
+import ./clue { Clue, Place, Stability }
+import ./matching { holds, is_inside }
+import ./tree { Node, RatedFact, Tree }
+
+// Returns every clue that's true of the node, nearest first, with its stability.
+pub fn clues_about(tree: Tree, node: Node) -> Map<Clue, Stability> {
+  require node < tree.size()
+  claim every clue: Clue { result.has(clue) == holds(tree, node, clue) }
+
+  var clues = clues_by_level(tree, node), at = node
+  while tree.parent(at) is some(parent) {
+    decreases at
+    invariant at < tree.size()
+    invariant every clue: Clue {
+      holds(tree, node, clue)
+        == (clues.has(clue) or (clue.place is :any_ancestor and is_inside(tree, at, clue.fact)))
+    }
+
+    add_clues(edit clues, :any_ancestor, tree.facts(parent))
+    at = parent
+  }
+
+  clues
+}
+
+// Returns the clues that say how many levels up to look.
+fn clues_by_level(tree: Tree, node: Node) -> Map<Clue, Stability> {
+  require node < tree.size()
+  claim every clue: Clue {
+    result.has(clue) == (clue.place is :up(_) and holds(tree, node, clue))
+  }
+
+  var clues = Map<Clue, Stability>(), at = node, level: Size = 0
+  loop {
+    decreases at
+    invariant at + level <= node
+    invariant every levels: Int {
+      if levels >= level { tree.above(node, levels) == tree.above(at, levels - level) }
+    }
+
+    invariant every clue: Clue {
+      clues.has(clue) == (clue.place is :up(levels) and levels < level and holds(tree, node, clue))
+    }
+
+    add_clues(edit clues, :up(level), tree.facts(at))
+    at = tree.parent(at) else return clues
+    level += 1
+  }
+}
+
+fn add_clues(edit clues: Map<Clue, Stability>, place: Place, facts: [RatedFact]) {
+  claim every clue: Clue {
+    clues.has(clue)
+      == ((old clues).has(clue)
+        or (clue.place == place and facts.any(rated => rated.fact == clue.fact)))
+  }
+
+  for rated in facts {
+    // A clue that's true for several reasons lasts as long as the best of them.
+    stability = stability_at(place, rated.stability)
+    edit best = clues.get_or_insert(Clue { place, fact: rated.fact }, stability)
+    best = max(best, stability)
+  }
+}
+
+// A clue about an ancestor also breaks if the node moves out of it. One that counts levels breaks
+// whenever a wrapper comes or goes in between, which is likelier the further up it looks.
+fn stability_at(place: Place, stability: Stability) -> Stability {
+  match place {
+    :up(levels) => stability.ceil_div(levels + 1)
+    :any_ancestor => (stability * 9).ceil_div(10)
+  }
+}

@@ -1,0 +1,31 @@
+fn named(place: Place, value: Str) -> Clue { Clue { place, fact: :named("is", value) } }
+
+test "a node's clues come from itself and its ancestors, and weaken with distance" {
+  var tree = Tree()
+  form = tree.add(none, [:named("is", "form", 90)])
+  tree.add(form, [:named("is", "sibling", 90)])
+  button = tree.add(form, [:named("is", "button", 80), :position(30)])
+  tree.add(button, [:named("is", "child", 90)])
+
+  expected: List<(Clue, Stability)> = [
+    (named(:up(0), "button"), 80),
+    (Clue { place: :up(0), fact: :position(1) }, 30),
+    (named(:up(1), "form"), 45),
+    (Clue { place: :up(1), fact: :position(0) }, 1),
+    (Clue { place: :up(1), fact: :root }, 1),
+    (named(:any_ancestor, "form"), 81),
+    (Clue { place: :any_ancestor, fact: :position(0) }, 1),
+    (Clue { place: :any_ancestor, fact: :root }, 1),
+  ]
+
+  expect clues_about(tree, button) == Map.of_pairs(expected)
+}
+
+test "a feature that several ancestors share has the best of their ratings" {
+  (outer, inner) = each((100, 10), (10, 100))
+  var tree = Tree()
+  tree.add(none, [:named("is", "panel", outer)])
+  tree.add(0, [:named("is", "panel", inner)])
+  leaf = tree.add(1, [])
+  expect clues_about(tree, leaf).get(named(:any_ancestor, "panel")) == 90
+}
