@@ -3,10 +3,32 @@
 
 pub module
 
+import ./src/address
 import ./src/clue
+import ./src/search
 import ./src/tree
+import ./src/vote
 
 pub type Tree = tree.Tree
 pub type Node = tree.Node
 pub type Feature = tree.Feature
 pub type Stability = clue.Stability
+
+pub type Address = address.Address
+pub type Description = address.Description
+pub type Clue = clue.Clue
+pub type Place = clue.Place
+pub type Fact = clue.Fact
+
+pub type Outcome = vote.Outcome
+pub type Match = vote.Match
+
+// Returns an address for a node. Each of its descriptions matches that node and no other.
+pub fn describe(original: Tree, node: Node) -> Address {
+  require node < original.size()
+
+  search.describe(original, node)
+}
+
+// Lets an address's descriptions vote on which node of a tree it refers to.
+pub fn find(later: Tree, saved: Address) -> Outcome { vote.find(later, saved) }

@@ -10,3 +10,5 @@ pub type Fact = named(name: Text, value: Text) | position(Size) | root
 pub type Place = up(Size) | any_ancestor
 
 pub data Clue { place: Place, fact: Fact }
+
+pub data RatedClue { clue: Clue, stability: Stability }

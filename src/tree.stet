@@ -13,6 +13,7 @@ pub data RatedFact { fact: Fact, stability: Stability }
 const unrated: Stability = 1
 
 type Entry { parent: Node?, facts: List<RatedFact>, child_count: Size = 0 }
+  claim @facts.any(rated => rated.fact is :root) == (@parent is none)
 
 pub type Tree { entries: List<Entry>, root_count: Size }
   // Parents come before their children, so there are no cycles.
@@ -72,6 +73,7 @@ internal fn Tree.facts(self, node: Node) -> [RatedFact] {
 
 internal fn Tree.has(self, node: Node, fact: Fact) -> Bool {
   require node < @size()
+  claim if fact is :root { result == (@parent(node) is none) }
 
   @facts(node).any(rated => rated.fact == fact)
 }

@@ -1,0 +1,112 @@
+// Works out a node's address.
+import ./address { Address, Description }
+import ./clue { Clue, Fact, RatedClue }
+import ./evidence { clues_about }
+import ./greedy { is_solution }
+import ./matching { fits, holds }
+import ./tree { Node, Tree }
+
+pub spec fn singles_out(tree: Tree, target: Node, clues: [Clue]) -> Bool {
+  every node in 0..tree.size() { fits(tree, node, clues) == (node == target) }
+}
+
+pub spec fn uses_position(clues: [Clue]) -> Bool {
+  any clue in clues { clue.fact is :position(_) }
+}
+
+// Whether all that can be said of the target, apart from positions, is true of another node too.
+pub spec fn has_twin(tree: Tree, target: Node) -> Bool {
+  any twin in 0..tree.size() {
+    twin != target and every clue: Clue {
+      if clue.fact is not :position(_) and holds(tree, target, clue) { holds(tree, twin, clue) }
+    }
+  }
+}
+
+pub fn describe(tree: Tree, target: Node) -> Address {
+  require target < tree.size()
+  claim every each in result.descriptions { singles_out(tree, target, each.clues) }
+  claim every each in result.descriptions {
+    if uses_position(each.clues) { has_twin(tree, target) }
+  }
+
+  start = first_solution(tree, target)
+  Address { descriptions: [description_of(start.chosen)] }
+}
+
+// What a description may mention. Each of these adds to the one before.
+type Vocabulary = names | depth | positions
+
+table allows(vocabulary: Vocabulary, fact: Fact) -> Bool {
+  _          | :named(_, _) => true
+  :depth     | :root        => true
+  :positions | _            => true
+  _          | _            => false
+}
+
+data Start { pool: List<RatedClue>, chosen: List<RatedClue> }
+
+// Finds the smallest vocabulary that can single out the target, and one way that it does.
+fn first_solution(tree: Tree, target: Node) -> Start {
+  require target < tree.size()
+  claim is_solution(tree, target, result.pool, result.chosen)
+  claim every rated in result.pool { holds(tree, target, rated.clue) }
+  claim every rated in result.pool {
+    if rated.clue.fact is :position(_) { has_twin(tree, target) }
+  }
+
+  solve_with(tree, target, :names)
+    else solve_with(tree, target, :depth)
+    else solve_with(tree, target, :positions)
+    else panic("no two nodes have the same path of positions from a root")
+}
+
+fn solve_with(tree: Tree, target: Node, vocabulary: Vocabulary) -> Start? {
+  require target < tree.size()
+  claim if vocabulary is :depth and result is none { has_twin(tree, target) }
+
+  pool = pool_of(tree, target, vocabulary)
+  proof has_a_root(tree, target)
+  chosen = try greedy.solve(tree, target, pool)
+  Start { pool, chosen }
+}
+
+// Returns the clues that the search may choose from, most stable first.
+fn pool_of(tree: Tree, target: Node, vocabulary: Vocabulary) -> List<RatedClue> {
+  require target < tree.size()
+  claim every rated in result {
+    holds(tree, target, rated.clue) and allows(vocabulary, rated.clue.fact)
+  }
+
+  claim every clue: Clue {
+    if holds(tree, target, clue) and allows(vocabulary, clue.fact) {
+      result.any(rated => rated.clue == clue)
+    }
+  }
+
+  var pool = List<RatedClue>()
+  for clue, stability in clues_about(tree, target) {
+    if allows(vocabulary, clue.fact) { pool.push(RatedClue { clue, stability }) }
+  }
+
+  pool.sort_by(rated => -rated.stability)
+  pool
+}
+
+// A description is as stable as its least stable clue, and that's what its vote weighs.
+fn description_of(chosen: [RatedClue]) -> Description {
+  require chosen.size > 0
+
+  var weight = chosen[0].stability
+  for rated in chosen { weight = min(weight, rated.stability) }
+  Description { clues: chosen.map(rated => rated.clue), weight }
+}
+
+proof fn has_a_root(tree: Tree, node: Node) {
+  require node < tree.size()
+  decreases node
+  claim holds(tree, node, Clue { place: :up(0), fact: :root })
+    or holds(tree, node, Clue { place: :any_ancestor, fact: :root })
+
+  if tree.parent(node) is some(parent) { has_a_root(tree, parent) }
+}

@@ -1,0 +1,44 @@
+import ./clue { Place }
+
+fn named(place: Place, name: Str, value: Str) -> Clue { Clue { place, fact: :named(name, value) } }
+
+fn first_clues(tree: Tree, node: Node) -> List<Clue> { describe(tree, node).descriptions[0].clues }
+
+test "an ancestor tells like nodes apart" {
+  var tree = Tree()
+  for id in ["login", "search"] {
+    form = tree.add(none, [:named("id", id, 100)])
+    tree.add(form, [:named("kind", "button", 80)])
+    tree.add(form, [:named("kind", "field", 80)])
+  }
+
+  clues: List<Clue> = [named(:any_ancestor, "id", "login"), named(:up(0), "kind", "button")]
+  expect describe(tree, 1).descriptions == [Description { clues, weight: 80 }]
+}
+
+test "the flimsiest name is used before the best-rated position" {
+  var tree = Tree()
+  for label in ["a", "b"] { tree.add(none, [:position(100), :named("label", label, 1)]) }
+  expect first_clues(tree, 1) == [named(:up(0), "label", "b")]
+}
+
+test "depth is used before position" {
+  var tree = Tree()
+  tree.add(none, [])
+  tree.add(tree.add(none, [:position(100)]), [:position(100)])
+  expect first_clues(tree, 2) == [Clue { place: :up(1), fact: :root }]
+}
+
+test "position tells twins apart" {
+  var tree = Tree()
+  for _ in 0..3 { tree.add(none, [:named("kind", "row", 90)]) }
+  expect first_clues(tree, 1) == [Clue { place: :up(0), fact: :position(1) }]
+}
+
+test "a tree's only node still gets a clue" {
+  var bare = Tree(), labeled = Tree()
+  bare.add(none, [])
+  labeled.add(none, [:named("title", "Home", 30), :named("kind", "page", 90)])
+  expect first_clues(bare, 0) == [Clue { place: :up(0), fact: :root }]
+  expect first_clues(labeled, 0) == [named(:up(0), "kind", "page")]
+}
