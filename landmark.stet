@@ -20,14 +20,15 @@ pub type Clue = clue.Clue
 pub type Place = clue.Place
 pub type Fact = clue.Fact
 
+pub type Options = search.Options
 pub type Outcome = vote.Outcome
 pub type Match = vote.Match
 
 // Returns an address for a node. Each of its descriptions matches that node and no other.
-pub fn describe(original: Tree, node: Node) -> Address {
+pub fn describe(original: Tree, node: Node, options: Options = Options {}) -> Address {
   require node < original.size()
 
-  search.describe(original, node)
+  search.describe(original, node, options)
 }
 
 // Lets an address's descriptions vote on which node of a tree it refers to.

@@ -1,10 +1,16 @@
 // Works out a node's address.
 import ./address { Address, Description }
+import ./cheapest
 import ./clue { Clue, Fact, RatedClue }
 import ./evidence { clues_about }
 import ./greedy { is_solution }
 import ./matching { fits, holds }
 import ./tree { Node, Tree }
+
+pub data Options {
+  // How many sets of clues the search may try, once it has a first description.
+  budget: Size = 2_000,
+}
 
 pub spec fn singles_out(tree: Tree, target: Node, clues: [Clue]) -> Bool {
   every node in 0..tree.size() { fits(tree, node, clues) == (node == target) }
@@ -23,7 +29,7 @@ pub spec fn has_twin(tree: Tree, target: Node) -> Bool {
   }
 }
 
-pub fn describe(tree: Tree, target: Node) -> Address {
+pub fn describe(tree: Tree, target: Node, options: Options = Options {}) -> Address {
   require target < tree.size()
   claim every each in result.descriptions { singles_out(tree, target, each.clues) }
   claim every each in result.descriptions {
@@ -31,7 +37,9 @@ pub fn describe(tree: Tree, target: Node) -> Address {
   }
 
   start = first_solution(tree, target)
-  Address { descriptions: [description_of(start.chosen)] }
+  var tries = options.budget
+  chosen = cheapest.improve(tree, target, start.pool, start.chosen, edit tries)
+  Address { descriptions: [description_of(chosen)] }
 }
 
 // What a description may mention. Each of these adds to the one before.

@@ -1,4 +1,5 @@
-import ./clue { Place }
+import ./clue { Place, Stability }
+import ./tree { Feature }
 
 fn named(place: Place, name: Str, value: Str) -> Clue { Clue { place, fact: :named(name, value) } }
 
@@ -41,4 +42,41 @@ test "a tree's only node still gets a clue" {
   labeled.add(none, [:named("title", "Home", 30), :named("kind", "page", 90)])
   expect first_clues(bare, 0) == [Clue { place: :up(0), fact: :root }]
   expect first_clues(labeled, 0) == [named(:up(0), "kind", "page")]
+}
+
+// Node 0 has the features a, b, c and so on, with these ratings. Each word is a rival's features.
+fn lettered(ratings: [Stability], rivals: [Str]) -> Tree {
+  var tree = Tree()
+  for word in ["abcdefgh"[..ratings.size]] + rivals {
+    tree.add(
+      none,
+      word.bytes.map(byte => Feature.named("has", "{Char(byte)}", ratings[byte - 'a'])),
+    )
+  }
+
+  tree
+}
+
+fn letters_of(description: Description) -> Text {
+  description.clues
+    .map(clue => if clue.fact is :named(_, letter) { letter } else { "?" })
+    .sorted()
+    .join("")
+}
+
+fn spelled(tree: Tree, options: Options = Options {}) -> List<Text> {
+  describe(tree, 0, options).descriptions.map(letters_of)
+}
+
+test "two stable clues beat a flimsy one, but not one that's nearly as stable" {
+  expect spelled(lettered([90, 90, 50], ["a", "b"]))[0] == "ab"
+  expect spelled(lettered([90, 90, 85], ["a", "b"]))[0] == "c"
+}
+
+test "of equally stable descriptions, the shortest wins" {
+  expect spelled(lettered([100, 100, 100], ["a", "b"]))[0] == "c"
+}
+
+test "with no budget, the greedy description stands" {
+  expect spelled(lettered([90, 90, 85], ["a", "b"]), Options { budget: 0 }) == ["ab"]
 }

@@ -1,0 +1,136 @@
+// Looks for a cheaper description than the greedy one.
+//
+// A description has to rule out every rival, so this is a weighted hitting-set problem. The search
+// tries sets of clues in order of cost, and grows each by a clue that rules out one of its rivals.
+// It remembers the rivals that it has met, so most sets are rejected without a pass over the tree.
+import ./clue { RatedClue }
+import ./evidence { clues_about }
+import ./greedy { find_rival, is_solution }
+import ./tree { Node, Tree }
+
+// A clue costs the odds against its lasting, in percent, plus 1 so that shorter is always cheaper.
+pub fn cost(clues: [RatedClue]) -> Int {
+  clues.sum(rated => 1 + 100 * (100 - rated.stability) / rated.stability)
+}
+
+// Spends one of `tries` on each set of clues that it considers. Unless they run out, it returns the
+// cheapest description in the pool, which has to be sorted with the most stable clue first.
+pub fn improve(
+  tree: Tree,
+  target: Node,
+  pool: [RatedClue],
+  start: [RatedClue],
+  edit tries: Size,
+) -> List<RatedClue> {
+  proved require is_solution(tree, target, pool, start)
+  claim is_solution(tree, target, pool, result)
+  claim tries <= old tries
+
+  trimmed = without_spare_clues(tree, target, start, edit tries)
+  cheaper_than(tree, target, pool, cost(trimmed), edit tries) else trimmed
+}
+
+fn without_spare_clues(
+  tree: Tree,
+  target: Node,
+  start: [RatedClue],
+  edit tries: Size,
+) -> List<RatedClue> {
+  proved require is_solution(tree, target, start, start)
+  claim is_solution(tree, target, start, result)
+  claim tries <= old tries
+
+  var kept = copy start
+  for spare in reverse start {
+    invariant is_solution(tree, target, start, kept)
+
+    rest = kept.filter(rated => rated != spare)
+    if rest.is_empty() or tries == 0 { break }
+    tries -= 1
+    if find_rival(tree, target, rest) is none { kept = rest }
+  }
+
+  kept
+}
+
+// `ruled_out_by` has a flag for each clue in the pool, and `cheapest` is the first that's set.
+type Rival { ruled_out_by: List<Bool>, cheapest: Size }
+
+// `picks` are indexes in the pool. The last was picked to rule out the rival at `rival_at`.
+type Candidate { picks: List<Size>, rival_at: Size?, cost: Int }
+
+fn cheaper_than(
+  tree: Tree,
+  target: Node,
+  pool: [RatedClue],
+  limit: Int,
+  edit tries: Size,
+) -> List<RatedClue>? {
+  claim if result is some(chosen) { is_solution(tree, target, pool, chosen) }
+  claim tries <= old tries
+
+  var queue = Heap<Candidate>(), seen = Set<List<Size>>(), rivals = List<Rival>()
+  queue.push(Candidate { picks: [], rival_at: none, cost: 0 }, comes_before)
+  while tries > 0 and queue.pop(comes_before) is some(candidate) and candidate.cost < limit {
+    decreases tries
+
+    tries -= 1
+
+    // Alternatives are queued one at a time, so the queue grows with the budget and not the pool.
+    if next_alternative(pool, rivals, candidate) is some(next) { queue.push(next, comes_before) }
+    if not seen.add(candidate.picks.sorted()) { continue }
+
+    rival_at = hardest_rival(rivals, candidate.picks) else {
+      chosen = picked(pool, candidate.picks)
+      node = find_rival(tree, target, chosen)
+        else return if chosen.is_empty() { none } else { chosen }
+      rivals.push(rival_of(tree, pool, node))
+      rivals.size - 1
+    }
+
+    queue.push(extended(pool, candidate.picks, rivals[rival_at].cheapest, rival_at), comes_before)
+  }
+
+  none
+}
+
+fn comes_before(a: Candidate, b: Candidate) -> Bool {
+  (a.cost, a.picks[..]) < (b.cost, b.picks[..])
+}
+
+fn picked(pool: [RatedClue], picks: [Size]) -> List<RatedClue> { picks.map(at => pool[at]) }
+
+fn extended(pool: [RatedClue], earlier: [Size], pick: Size, rival_at: Size) -> Candidate {
+  picks = earlier + [pick]
+  Candidate { cost: cost(picked(pool, picks)), picks, rival_at }
+}
+
+// Swaps a candidate's last pick for the next clue that rules out the same rival.
+fn next_alternative(pool: [RatedClue], rivals: [Rival], candidate: Candidate) -> Candidate? {
+  rival_at = try candidate.rival_at
+  last = candidate.picks.size - 1
+  after = candidate.picks[last] + 1
+  skipped = try rivals[rival_at].ruled_out_by[after..].find(true)
+  extended(pool, candidate.picks[..last], after + skipped, rival_at)
+}
+
+// Of the rivals that the picks leave, finds the one that costs most to rule out. Dealing with that
+// one first shows soonest that a candidate is too costly.
+fn hardest_rival(rivals: [Rival], picks: [Size]) -> Size? {
+  var hardest: Size? = none
+  for at, rival in rivals {
+    if picks.any(pick => rival.ruled_out_by[pick]) { continue }
+    if hardest is some(other) and rivals[other].cheapest >= rival.cheapest { continue }
+    hardest = at
+  }
+
+  hardest
+}
+
+fn rival_of(tree: Tree, pool: [RatedClue], node: Node) -> Rival {
+  shared = clues_about(tree, node)
+  ruled_out_by = pool.map(rated => not shared.has(rated.clue))
+  cheapest =
+    ruled_out_by.find(true) else panic("the pool has a solution, so it rules out every rival")
+  Rival { ruled_out_by, cheapest }
+}
