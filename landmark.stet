@@ -9,6 +9,8 @@ import ./src/search
 import ./src/tree
 import ./src/vote
 
+pub type Count = search.Count
+
 pub type Tree = tree.Tree
 pub type Node = tree.Node
 pub type Feature = tree.Feature

@@ -34,18 +34,30 @@ pub fn find_rival(tree: Tree, target: Node, clues: [RatedClue]) -> Node? {
 }
 
 // Returns clues that single out the target, if the pool has any. It prefers the earlier ones.
-pub fn solve(tree: Tree, target: Node, pool: [RatedClue]) -> List<RatedClue>? {
+// It tries one set of clues for each that it adds, and gives up rather than go past `max_clues`.
+pub fn solve(
+  tree: Tree,
+  target: Node,
+  pool: [RatedClue],
+  max_clues: Size? = none,
+) -> List<RatedClue>? {
   claim if result is some(chosen) {
     is_solution(tree, target, pool, chosen)
   } else {
-    pool.is_empty() or has_rival(tree, target, pool)
+    max_clues is not none or pool.is_empty() or has_rival(tree, target, pool)
   }
+
+  claim if result is some(chosen) and max_clues is some(limit) { chosen.size <= limit }
+
+  if max_clues == 0 { return none }
 
   var chosen = List<RatedClue>(), unused = copy pool
   while find_rival(tree, target, chosen) is some(rival) {
     decreases unused.size
     invariant every rated: RatedClue { pool.has(rated) == (chosen.has(rated) or unused.has(rated)) }
+    invariant if max_clues is some(limit) { chosen.size <= limit }
 
+    if chosen.size == max_clues { return none }
     shared = clues_about(tree, rival)
     chosen.push(unused.remove(try unused.find_where(rated => not shared.has(rated.clue))))
   }

@@ -7,7 +7,11 @@ import ./greedy { is_solution }
 import ./matching { fits, holds }
 import ./tree { Node, Tree }
 
+pub type Count = Int where it >= 1
+
 pub data Options {
+  max_descriptions: Count = 3,
+
   // How many sets of clues the search may try, once it has a first description.
   budget: Size = 2_000,
 }
@@ -29,6 +33,18 @@ pub spec fn has_twin(tree: Tree, target: Node) -> Bool {
   }
 }
 
+pub spec fn are_independent(descriptions: [Description]) -> Bool {
+  every i in 0..descriptions.size {
+    every j in 0..i {
+      every clue in descriptions[i].clues { not mentions(descriptions[j], clue.fact) }
+    }
+  }
+}
+
+pub spec fn mentions(description: Description, fact: Fact) -> Bool {
+  any clue in description.clues { clue.fact == fact }
+}
+
 pub fn describe(tree: Tree, target: Node, options: Options = Options {}) -> Address {
   require target < tree.size()
   claim every each in result.descriptions { singles_out(tree, target, each.clues) }
@@ -36,10 +52,57 @@ pub fn describe(tree: Tree, target: Node, options: Options = Options {}) -> Addr
     if uses_position(each.clues) { has_twin(tree, target) }
   }
 
+  claim are_independent(result.descriptions)
+  claim result.descriptions.size <= min(options.max_descriptions, options.budget + 1)
+
   start = first_solution(tree, target)
-  var tries = options.budget
-  chosen = cheapest.improve(tree, target, start.pool, start.chosen, edit tries)
-  Address { descriptions: [description_of(chosen)] }
+  var pool = start.pool, solution = start.chosen
+  var tries = options.budget, descriptions = List<Description>()
+  loop {
+    decreases tries
+    invariant descriptions.size < options.max_descriptions
+    invariant descriptions.size + tries <= options.budget
+    invariant is_solution(tree, target, pool, solution)
+    invariant every rated in pool { holds(tree, target, rated.clue) }
+    invariant every rated in pool {
+      if rated.clue.fact is :position(_) { has_twin(tree, target) }
+    }
+
+    invariant every each in descriptions { singles_out(tree, target, each.clues) }
+    invariant every each in descriptions {
+      if uses_position(each.clues) { has_twin(tree, target) }
+    }
+
+    invariant every each in descriptions {
+      every rated in pool { not mentions(each, rated.clue.fact) }
+    }
+
+    invariant are_independent(descriptions)
+
+    // Half of the tries are held back, so that one hard description can't starve the rest.
+    held_back = tries / 2
+    var share: Size = tries - held_back
+    chosen = cheapest.improve(tree, target, pool, solution, edit share)
+    tries = held_back + share
+    descriptions.push(description_of(chosen))
+    if descriptions.size == options.max_descriptions { break }
+
+    pool = independent_of(chosen, pool)
+    solution = greedy.solve(tree, target, pool, max_clues: tries) else break
+    tries -= solution.size
+  }
+
+  Address { descriptions }
+}
+
+// Drops the clues about a fact that's been used, wherever they look for it. A feature that's
+// renamed throughout the tree then breaks only one description.
+fn independent_of(used: [RatedClue], pool: [RatedClue]) -> List<RatedClue> {
+  claim every rated in result {
+    pool.has(rated) and every other in used { other.clue.fact != rated.clue.fact }
+  }
+
+  pool.filter(rated => used.all(other => other.clue.fact != rated.clue.fact))
 }
 
 // What a description may mention. Each of these adds to the one before.

@@ -80,3 +80,23 @@ test "of equally stable descriptions, the shortest wins" {
 test "with no budget, the greedy description stands" {
   expect spelled(lettered([90, 90, 85], ["a", "b"]), Options { budget: 0 }) == ["ab"]
 }
+
+test "descriptions share no feature, and come cheapest first" {
+  tree = lettered([90, 90, 95, 40, 30], ["a", "b"])
+  expect spelled(tree) == ["c", "ab", "d"]
+  expect spelled(tree, Options { max_descriptions: 1 }) == ["c"]
+  expect spelled(tree, Options { max_descriptions: Int.max_value() }) == ["c", "ab", "d", "e"]
+}
+
+test "a feature isn't used again at another level" {
+  var tree = Tree()
+  child = tree.add(tree.add(none, [:named("id", "menu", 100)]), [])
+  clues: List<Clue> = [named(:any_ancestor, "id", "menu")]
+  expect describe(tree, child).descriptions == [Description { clues, weight: 90 }]
+}
+
+test "every description but the first has to be paid for" {
+  expect spelled(lettered([90, 80, 70], [""]), Options { budget: 0 }) == ["a"]
+  expect spelled(lettered([90, 80, 70], [""]), Options { budget: 2 }) == ["a", "b"]
+  expect spelled(lettered([90, 80, 70], [""]), Options { budget: 4 }) == ["a", "b", "c"]
+}
