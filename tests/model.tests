@@ -1,0 +1,171 @@
+// Compares the package with a slow, plain model that calls none of its code.
+import landmark { Address, Clue, Fact, Feature, Match, Options, Outcome, Place, Stability, Tree }
+import random
+
+data Plain { parent: Size?, names: List<(Text, Stability)>, position_rating: Stability }
+
+// There are few names, so that nodes are often alike, and few ratings, so that votes often tie.
+fn random_nodes(edit rng: random.Rng, count: Size) -> List<Plain> {
+  ratings: List<Stability> = [1, 40, 80, 80, 90, 100]
+  var nodes = List<Plain>()
+  for node in 0..count {
+    var names = List<(Text, Stability)>()
+    for _ in 0..rng.below(5) {
+      names.push(("{rng.below(5)}", ratings[rng.below(ratings.size)]))
+    }
+
+    parent = Size.of(rng.below(node + 1) - 1)
+    nodes.push(Plain { parent, names, position_rating: ratings[rng.below(ratings.size)] })
+  }
+
+  nodes
+}
+
+fn tree_of(nodes: [Plain]) -> Tree {
+  var tree = Tree.new()
+  for node in nodes {
+    named = node.names.map(((name, rating)) => Feature.named("is", name, rating))
+    tree.add(node.parent, named + [Feature.position(node.position_rating)])
+  }
+
+  tree
+}
+
+fn facts_of(nodes: [Plain], node: Size) -> List<(Fact, Int)> {
+  plain = nodes[node]
+  var facts = plain.names.map(((name, rating)) => (Fact.named("is", name), Int(rating)))
+  facts.push(
+    (:position(nodes[..node].count(other => other.parent == plain.parent)), plain.position_rating)
+  )
+  if plain.parent is none { facts.push((:root, 1)) }
+  facts
+}
+
+data Truth { clue: Clue, rating: Int }
+
+fn truths(nodes: [Plain], node: Size) -> List<Truth> {
+  var all = List<Truth>(), next: Size? = node, level = 0
+  while next is some(at) {
+    for (fact, rating) in facts_of(nodes, at) {
+      all.push(Truth {
+        clue: Clue { place: :up(level), fact },
+        rating: (rating + level) / (level + 1),
+      })
+
+      if level > 0 {
+        all.push(Truth { clue: Clue { place: :any_ancestor, fact }, rating: rating - rating / 10 })
+      }
+    }
+
+    next = nodes[at].parent
+    level += 1
+  }
+
+  all
+}
+
+// For each node, the clues that are true of it.
+type World = List<List<Clue>>
+
+fn world_of(nodes: [Plain]) -> World {
+  List.filled_by(nodes.size, node => truths(nodes, node).map(truth => truth.clue))
+}
+
+fn matched(world: World, clues: [Clue]) -> List<Size> {
+  var nodes = List<Size>()
+  for node, known in world {
+    if clues.all(clue => known.has(clue)) { nodes.push(node) }
+  }
+
+  nodes
+}
+
+fn election(world: World, address: Address) -> Outcome {
+  var votes = List.filled(world.size, 0), out_of = 0, leaders = List<Size>()
+  for description in address.descriptions {
+    out_of += description.weight
+    for node in matched(world, description.clues) { votes[node] += description.weight }
+  }
+
+  for node, count in votes {
+    if count > 0 and votes.all(other => other <= count) { leaders.push(node) }
+  }
+
+  match leaders {
+    [] => :lost
+    [node] => :found(Match { node, votes: votes[node], out_of })
+    else => :ambiguous(leaders)
+  }
+}
+
+fn price(truth: Truth) -> Int { 10_000 / truth.rating - 99 }
+
+// Tries every way to extend `chosen` with some of `rest`, for less than `limit`.
+fn has_cheaper(world: World, chosen: [Clue], rest: [Truth], limit: Int) -> Bool {
+  if limit <= 0 { return false }
+  if chosen.size > 0 and matched(world, chosen).size == 1 { return true }
+  if matched(world, chosen + rest.map(truth => truth.clue)).size > 1 { return false }
+  for at, truth in rest {
+    if has_cheaper(world, chosen + [truth.clue], rest[at + 1..], limit - price(truth)) {
+      return true
+    }
+  }
+
+  false
+}
+
+fn is_position(clue: Clue) -> Bool { clue.fact is :position(_) }
+
+test "every node gets unique, independent descriptions, with position only if it's needed" (
+  seed: u32,
+) {
+  var rng = random.new(seed)
+  nodes = random_nodes(edit rng, 1 + rng.below(14))
+  tree = tree_of(nodes)
+  world = world_of(nodes)
+  for node in 0..nodes.size {
+    needs_position = matched(world, world[node].filter(clue => not is_position(clue))).size > 1
+    for budget in [0, 1 + rng.below(12), 200] {
+      var used = List<Fact>()
+      for description in landmark.describe(tree, node, Options { budget }).descriptions {
+        expect matched(world, description.clues) == [node]
+        expect description.clues.any(is_position) == needs_position
+        expect not description.clues.any(clue => used.has(clue.fact))
+        used += description.clues.map(clue => clue.fact)
+      }
+    }
+  }
+}
+
+test "with enough budget, no description by names is cheaper than the first" (seed: u32) {
+  var rng = random.new(seed)
+  nodes = random_nodes(edit rng, 1 + rng.below(14))
+  world = world_of(nodes)
+  for node in 0..nodes.size {
+    names = truths(nodes, node).filter(truth => truth.clue.fact is :named(_, _))
+    if names.is_empty() or matched(world, names.map(truth => truth.clue)).size > 1 { continue }
+
+    first = landmark.describe(tree_of(nodes), node, Options { budget: 1_000_000 }).descriptions[0]
+    used = first.clues.filter_map(clue => {
+      copy names.filter(truth => truth.clue == clue).max_by(truth => truth.rating)
+    })
+
+    expect used.size == first.clues.size
+    expect used.map(truth => truth.rating).min() == first.weight
+    expect not has_cheaper(world, [], names, used.sum(price))
+  }
+}
+
+test "the vote on a changed tree agrees with a count by hand" (seed: u32) {
+  var rng = random.new(seed)
+  nodes = random_nodes(edit rng, 1 + rng.below(14))
+  var later = random_nodes(edit rng, rng.below(20))
+  for node in 0..min(nodes.size, later.size) {
+    if rng.below(4) > 0 { later[node] = nodes[node] }
+  }
+
+  for node in 0..nodes.size {
+    address = landmark.describe(tree_of(nodes), node, Options { budget: 50 })
+    expect landmark.find(tree_of(later), address) == election(world_of(later), address)
+  }
+}
