@@ -1,4 +1,5 @@
 // The words that descriptions are made of.
+import json { Json }
 
 // How likely a feature is to be the same in the next version of the tree, roughly in percent.
 pub type Stability = Int where 1 <= it <= 100
@@ -12,3 +13,27 @@ pub type Place = up(Size) | any_ancestor
 pub data Clue { place: Place, fact: Fact }
 
 pub data RatedClue { clue: Clue, stability: Stability }
+
+pub Fact is Json
+pub Clue is Json
+
+pub Fact is Shown {
+  fn text(self) -> Text {
+    match self {
+      :named(name, value) => "{name}={json.quote(value)}"
+      :position(index) => "position {index}"
+      :root => "a root"
+    }
+  }
+}
+
+pub Clue is Shown {
+  fn text(self) -> Text {
+    match @place {
+      :up(0) => "{@fact}"
+      :up(1) => "child of {@fact}"
+      :up(levels) => "{levels} levels below {@fact}"
+      :any_ancestor => "inside {@fact}"
+    }
+  }
+}

@@ -167,10 +167,17 @@ fn pool_of(tree: Tree, target: Node, vocabulary: Vocabulary) -> List<RatedClue> 
 // A description is as stable as its least stable clue, and that's what its vote weighs.
 fn description_of(chosen: [RatedClue]) -> Description {
   require chosen.size > 0
+  claim every rated in chosen { result.clues.has(rated.clue) }
+  claim every clue in result.clues {
+    any rated in chosen { rated.clue == clue }
+  }
 
   var weight = chosen[0].stability
   for rated in chosen { weight = min(weight, rated.stability) }
-  Description { clues: chosen.map(rated => rated.clue), weight }
+
+  // The node's own clues come first, which is how a person would say it.
+  clues = chosen.map(rated => rated.clue).sorted_by(clue => clue.place != :up(0))
+  Description { clues, weight }
 }
 
 proof fn has_a_root(tree: Tree, node: Node) {

@@ -13,7 +13,7 @@ test "an ancestor tells like nodes apart" {
     tree.add(form, [:named("kind", "field", 80)])
   }
 
-  clues: List<Clue> = [named(:any_ancestor, "id", "login"), named(:up(0), "kind", "button")]
+  clues: List<Clue> = [named(:up(0), "kind", "button"), named(:any_ancestor, "id", "login")]
   expect describe(tree, 1).descriptions == [Description { clues, weight: 80 }]
 }
 
