@@ -1,0 +1,65 @@
+// Times the package on large trees of several shapes. It takes the number of nodes.
+import landmark { Feature, Node, Tree }
+import random
+
+// A page has varied features. The others are made of like nodes, which is the hardest case.
+type Shape = page | flat | binary | chain | comb | noise
+
+fn parent_of(shape: Shape, node: Node, edit rng: random.Rng) -> Node {
+  match shape {
+    :page | :noise => rng.below(node)
+    :flat => 0
+    :binary => (node - 1) / 2
+    :chain => node - 1
+    :comb => (node - 1) / 2 * 2
+  }
+}
+
+fn features_of(shape: Shape, node: Node, edit rng: random.Rng) -> List<Feature> {
+  match shape {
+    :page => {
+      var features: List<Feature> = [
+        :named("tag", "{rng.below(12)}", 85),
+        :named("class", "{rng.below(200)}", 40),
+        :named("text", "{rng.below(5_000)}", 60),
+      ]
+
+      if rng.below(20) == 0 { features.push(:named("id", "{node}", 95)) }
+      features
+    }
+    :noise => List.filled_by(8, bit => Feature.named("bit {bit}", "{rng.below(2)}", 90))
+    :flat | :binary | :chain | :comb => [:named("tag", "div", 85)]
+  }
+}
+
+fn tree_of(shape: Shape, size: Size) -> Tree {
+  var tree = Tree.new(), rng = random.new(1)
+  for node in 0..size {
+    parent = if node == 0 { none } else { some(parent_of(shape, node, edit rng)) }
+    tree.add(parent, features_of(shape, node, edit rng))
+  }
+
+  tree
+}
+
+fn main() -> u8 {
+  size = Env.args().first()?.to_int() else 100_000
+  for shape in Shape.all {
+    tree = tree_of(shape, size)
+    for node in [size / 2, size - 1] {
+      started = Clock.monotonic()
+      address = landmark.describe(tree, node)
+      described = Clock.monotonic()
+      outcome = landmark.find(tree, address)
+      times =
+        "describe {(described - started).ms()} ms, find {(Clock.monotonic() - described).ms()} ms"
+      Console.print(
+        "{shape.name}: {times}, clues {address.descriptions.map(each => each.clues.size)}"
+      )
+      _ = Stdout.flush()
+      if not (outcome is :found(winner) and winner.node == node) { return 1 }
+    }
+  }
+
+  0
+}
