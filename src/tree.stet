@@ -12,7 +12,10 @@ pub data RatedFact { fact: Fact, stability: Stability }
 // The tree's shape is trusted least, unless the user rates it.
 const unrated: Stability = 1
 
-type Entry { parent: Node?, facts: List<RatedFact>, child_count: Size = 0 }
+// A shortcut to the ancestor that's `levels` up.
+type Jump { to: Node, levels: Size }
+
+type Entry { parent: Node?, jump: Jump?, facts: List<RatedFact>, child_count: Size = 0 }
   claim @facts.any(rated => rated.fact is :root) == (@parent is none)
 
 pub type Tree { entries: List<Entry>, root_count: Size }
@@ -20,6 +23,21 @@ pub type Tree { entries: List<Entry>, root_count: Size }
   claim every node, entry in @entries {
     if entry.parent is some(parent) { parent < node }
   }
+  claim every node, entry in @entries {
+    if entry.jump is some(jump) {
+      entry.parent is some(parent) and is_jump_via(@entries, parent, jump)
+    }
+  }
+
+// A jump goes to the parent, or on from there by two more jumps.
+spec fn is_jump_via(entries: [Entry], parent: Node, jump: Jump) -> Bool {
+  if jump.levels == 1 { return jump.to == parent }
+  first = entries.get(parent)?.jump else return false
+  second = entries.get(first.to)?.jump else return false
+  jump.to == second.to
+    and second.to <= first.to <= parent
+    and jump.levels == 1 + first.levels + second.levels
+}
 
 pub fn Tree.new() -> Tree {
   claim result.size() == 0
@@ -34,6 +52,7 @@ pub fn Tree.add(edit self, parent: Node?, features: [Feature]) -> ignorable Node
   require if parent is some(node) { node < @size() }
   claim result == (old self).size() and @size() == result + 1
 
+  jump = parent.map(node => @jump_from_child_of(node))
   position = if parent is some(node) { @entries[node].child_count } else { @root_count }
   var facts = features.map(feature => rated_fact(feature, position))
   if not features.any(feature => feature is :position(_)) {
@@ -47,8 +66,20 @@ pub fn Tree.add(edit self, parent: Node?, features: [Feature]) -> ignorable Node
     facts.push(RatedFact { fact: :root, stability: unrated })
   }
 
-  @entries.push(Entry { parent, facts })
+  @entries.push(Entry { parent, jump, facts })
   @entries.size - 1
+}
+
+// Two jumps of the same length in a row merge into one, as the digits of a skew binary number do.
+// Any ancestor is then a logarithmic number of steps away.
+fn Tree.jump_from_child_of(self, parent: Node) -> Jump {
+  if @entries[parent].jump is some(first)
+      and @entries[first.to].jump is some(second)
+      and first.levels == second.levels {
+    return Jump { to: second.to, levels: 1 + first.levels + second.levels }
+  }
+
+  Jump { to: parent, levels: 1 }
 }
 
 fn rated_fact(feature: Feature, position: Size) -> RatedFact {
@@ -87,8 +118,14 @@ internal fn Tree.ancestor(self, node: Node, levels: Size) -> Node? {
   while left > 0 {
     invariant at < @size() and @above(at, left) == @above(node, levels)
 
-    at = try @parent(at)
-    left -= 1
+    if @entries[at].jump is some(jump) and jump.levels <= left {
+      proof jump_is_a_shortcut(self, at, left)
+      at = jump.to
+      left -= jump.levels
+    } else {
+      at = try @parent(at)
+      left -= 1
+    }
   }
 
   at
@@ -99,4 +136,17 @@ internal spec fn Tree.above(self, node: Int, levels: Int) -> Node? {
 
   if not 0 <= node < @size() { return none }
   if levels <= 0 { node } else { @above(try @parent(node), levels - 1) }
+}
+
+proof fn jump_is_a_shortcut(tree: Tree, node: Node, levels: Int) {
+  require node < tree.size()
+  decreases node
+  claim if tree.entries[node].jump is some(jump) and jump.levels <= levels {
+    tree.above(node, levels) == tree.above(jump.to, levels - jump.levels)
+  }
+
+  if tree.entries[node].parent is some(parent) and tree.entries[parent].jump is some(first) {
+    jump_is_a_shortcut(tree, parent, levels - 1)
+    jump_is_a_shortcut(tree, first.to, levels - 1 - first.levels)
+  }
 }

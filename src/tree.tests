@@ -22,3 +22,13 @@ test "a position has the user's rating, or else the lowest" {
     RatedFact { fact: :position(0), stability: 1 },
   ]
 }
+
+test "every ancestor is reached, in two chains that were built in turns" {
+  var tree = Tree()
+  for node in 0..300 { tree.add(Size.of(node - 2), []) }
+  for node in 0..300 {
+    for levels in 0..160 {
+      expect tree.ancestor(node, levels) == Size.of(node - 2 * levels)
+    }
+  }
+}
