@@ -45,9 +45,10 @@ fn narrowed(tree: Tree, nodes: [Node], clue: Clue) -> List<Node> {
   }
 
   match clue.place {
-    :up(levels) => nodes.filter(node => {
-      tree.ancestor(node, levels) is some(ancestor) and tree.has(ancestor, clue.fact)
-    })
+    :up(levels) => {
+      has_fact = tree.flags(clue.fact)
+      nodes.filter(node => tree.ancestor(node, levels) is some(ancestor) and has_fact[ancestor])
+    }
     :any_ancestor => {
       inside = inside_flags(tree, clue.fact)
       nodes.filter(node => inside[node])
@@ -60,12 +61,13 @@ fn inside_flags(tree: Tree, fact: Fact) -> List<Bool> {
   claim result.size == tree.size()
   claim every node, flag in result { flag == is_inside(tree, node, fact) }
 
+  has_fact = tree.flags(fact)
   var flags = List<Bool>()
   for node in 0..tree.size() {
     invariant flags.size == node
     invariant every done, flag in flags { flag == is_inside(tree, done, fact) }
 
-    flags.push(tree.parent(node) is some(parent) and (flags[parent] or tree.has(parent, fact)))
+    flags.push(tree.parent(node) is some(parent) and (flags[parent] or has_fact[parent]))
   }
 
   flags

@@ -18,16 +18,28 @@ type Jump { to: Node, levels: Size }
 type Entry { parent: Node?, jump: Jump?, facts: List<RatedFact>, child_count: Size = 0 }
   claim @facts.any(rated => rated.fact is :root) == (@parent is none)
 
-pub type Tree { entries: List<Entry>, root_count: Size }
+// `holders` lists the nodes that have each fact, so that a pass over the tree compares no text.
+pub type Tree { entries: List<Entry>, root_count: Size, holders: Map<Fact, List<Node>> }
+  claim every fact: Fact {
+    every node: Node {
+      is_listed(@holders, fact, node)
+        == (node < @entries.size and @entries[node].facts.any(rated => rated.fact == fact))
+    }
+  }
+
   // Parents come before their children, so there are no cycles.
   claim every node, entry in @entries {
     if entry.parent is some(parent) { parent < node }
   }
-  claim every node, entry in @entries {
+  claim every entry in @entries {
     if entry.jump is some(jump) {
       entry.parent is some(parent) and is_jump_via(@entries, parent, jump)
     }
   }
+
+spec fn is_listed(holders: Map<Fact, List<Node>>, fact: Fact, node: Node) -> Bool {
+  holders.get(fact) is some(nodes) and nodes.has(node)
+}
 
 // A jump goes to the parent, or on from there by two more jumps.
 spec fn is_jump_via(entries: [Entry], parent: Node, jump: Jump) -> Bool {
@@ -42,7 +54,7 @@ spec fn is_jump_via(entries: [Entry], parent: Node, jump: Jump) -> Bool {
 pub fn Tree.new() -> Tree {
   claim result.size() == 0
 
-  Tree { entries: [], root_count: 0 }
+  Tree { entries: [], root_count: 0, holders: Map() }
 }
 
 pub fn Tree.size(self) -> Size { @entries.size }
@@ -66,8 +78,21 @@ pub fn Tree.add(edit self, parent: Node?, features: [Feature]) -> ignorable Node
     facts.push(RatedFact { fact: :root, stability: unrated })
   }
 
+  list_holder(edit @holders, @entries.size, facts)
   @entries.push(Entry { parent, jump, facts })
   @entries.size - 1
+}
+
+fn list_holder(edit holders: Map<Fact, List<Node>>, holder: Node, facts: [RatedFact]) {
+  claim every fact: Fact {
+    every node: Node {
+      is_listed(holders, fact, node)
+        == (is_listed(old holders, fact, node)
+          or (node == holder and facts.any(rated => rated.fact == fact)))
+    }
+  }
+
+  for rated in facts { holders.get_or_insert(rated.fact, []).push(holder) }
 }
 
 // Two jumps of the same length in a row merge into one, as the digits of a skew binary number do.
@@ -107,6 +132,20 @@ internal fn Tree.has(self, node: Node, fact: Fact) -> Bool {
   claim if fact is :root { result == (@parent(node) is none) }
 
   @facts(node).any(rated => rated.fact == fact)
+}
+
+// Says for each node whether it has the fact.
+internal fn Tree.flags(self, fact: Fact) -> List<Bool> {
+  claim result.size == @size()
+  claim every node in 0..@size() { result[node] == @has(node, fact) }
+
+  var flags = List.filled(@size(), false)
+  if @holders.get(fact) is some(nodes) {
+    for node in nodes { flags[node] = true }
+  }
+
+  prove every node in 0..@size() { flags[node] == is_listed(@holders, fact, node) }
+  flags
 }
 
 // Returns the node that's `levels` above this one, or none if the tree doesn't go that high.
