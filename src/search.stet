@@ -135,9 +135,16 @@ fn first_solution(tree: Tree, target: Node) -> Start {
 fn solve_with(tree: Tree, target: Node, vocabulary: Vocabulary) -> Start? {
   require target < tree.size()
   claim if vocabulary is :depth and result is none { has_twin(tree, target) }
+  claim if vocabulary is :positions { result is not none }
 
   pool = pool_of(tree, target, vocabulary)
   proof has_a_root(tree, target)
+  prove every other in 0..tree.size() {
+    other == target or can_tell_apart(tree, target, other)
+  } by {
+    nodes_differ(tree, target, other)
+  }
+
   chosen = try greedy.solve(tree, target, pool)
   Start { pool, chosen }
 }
@@ -187,4 +194,19 @@ proof fn has_a_root(tree: Tree, node: Node) {
     or holds(tree, node, Clue { place: :any_ancestor, fact: :root })
 
   if tree.parent(node) is some(parent) { has_a_root(tree, parent) }
+}
+
+spec fn can_tell_apart(tree: Tree, node: Node, other: Int) -> Bool {
+  any clue: Clue { holds(tree, node, clue) and not holds(tree, other, clue) }
+}
+
+proof fn nodes_differ(tree: Tree, node: Node, other: Node) {
+  require node < tree.size() and other < tree.size()
+  claim node == other or can_tell_apart(tree, node, other)
+
+  if node != other {
+    (levels, fact) = tree.difference(node, other)
+    clue = Clue { place: :up(levels), fact }
+    prove holds(tree, node, clue) and not holds(tree, other, clue)
+  }
 }

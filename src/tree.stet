@@ -15,8 +15,18 @@ const unrated: Stability = 1
 // A shortcut to the ancestor that's `levels` up.
 type Jump { to: Node, levels: Size }
 
-type Entry { parent: Node?, jump: Jump?, facts: List<RatedFact>, child_count: Size = 0 }
+type Entry {
+  parent: Node?,
+  position: Size,
+  jump: Jump?,
+  facts: List<RatedFact>,
+  child_count: Size = 0,
+}
   claim @facts.any(rated => rated.fact is :root) == (@parent is none)
+  claim @facts.any(rated => rated.fact == :position(@position))
+  claim every rated in @facts {
+    if rated.fact is :position(index) { index == @position }
+  }
 
 // `holders` lists the nodes that have each fact, so that a pass over the tree compares no text.
 pub type Tree { entries: List<Entry>, root_count: Size, holders: Map<Fact, List<Node>> }
@@ -31,6 +41,18 @@ pub type Tree { entries: List<Entry>, root_count: Size, holders: Map<Fact, List<
   claim every node, entry in @entries {
     if entry.parent is some(parent) { parent < node }
   }
+
+  // No two siblings have the same position.
+  claim every entry in @entries {
+    entry.position
+      < if entry.parent is some(parent) { @entries[parent].child_count } else { @root_count }
+  }
+  claim every later, entry in @entries {
+    every earlier in 0..later {
+      @entries[earlier].parent != entry.parent or @entries[earlier].position < entry.position
+    }
+  }
+
   claim every entry in @entries {
     if entry.jump is some(jump) {
       entry.parent is some(parent) and is_jump_via(@entries, parent, jump)
@@ -79,7 +101,7 @@ pub fn Tree.add(edit self, parent: Node?, features: [Feature]) -> ignorable Node
   }
 
   list_holder(edit @holders, @entries.size, facts)
-  @entries.push(Entry { parent, jump, facts })
+  @entries.push(Entry { parent, position, jump, facts })
   @entries.size - 1
 }
 
@@ -188,4 +210,19 @@ proof fn jump_is_a_shortcut(tree: Tree, node: Node, levels: Int) {
     jump_is_a_shortcut(tree, parent, levels - 1)
     jump_is_a_shortcut(tree, first.to, levels - 1 - first.levels)
   }
+}
+
+// Returns a fact that's true some levels above `node`, and not that far above `other`.
+internal spec fn Tree.difference(self, node: Node, other: Node) -> (Int, Fact) {
+  require node < @size() and other < @size() and node != other
+  decreases node
+  claim 0 <= result.0 <= node
+  claim @above(node, result.0) is some(ours) and @has(ours, result.1)
+  claim if @above(other, result.0) is some(theirs) { not @has(theirs, result.1) }
+
+  if @parent(node) == @parent(other) { return (0, :position(@entries[node].position)) }
+  parent = @parent(node) else return (0, :root)
+  other_parent = @parent(other) else return (1, :position(@entries[parent].position))
+  (levels, fact) = @difference(parent, other_parent)
+  (levels + 1, fact)
 }
