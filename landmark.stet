@@ -9,8 +9,6 @@ import ./src/search
 import ./src/tree
 import ./src/vote
 
-pub type Count = search.Count
-
 pub type Tree = tree.Tree
 pub type Node = tree.Node
 pub type Feature = tree.Feature
@@ -23,6 +21,7 @@ pub type Place = clue.Place
 pub type Fact = clue.Fact
 
 pub type Options = search.Options
+pub type Count = search.Count
 pub type Outcome = vote.Outcome
 pub type Match = vote.Match
 

@@ -1,0 +1,91 @@
+// The package's promises, stated of its public functions. This file is only here for its proofs.
+import json
+import ./landmark { Address, Clue, Node, Options, Outcome, Tree, describe, find }
+import ./src/matching { fits }
+import ./src/search { are_independent, has_twin, singles_out, uses_position }
+import ./src/vote { leads, votes_for }
+
+pub proof fn descriptions_are_unique_and_independent(tree: Tree, node: Node, options: Options) {
+  require node < tree.size()
+
+  claim if describe(tree, node, options) returns address {
+    (every each in address.descriptions { singles_out(tree, node, each.clues) })
+      and are_independent(address.descriptions)
+      and 1 <= address.descriptions.size <= options.max_descriptions
+  }
+}
+
+// If anyone can write a unique description without positions, then the address has none.
+pub proof fn position_is_a_last_resort(tree: Tree, node: Node, options: Options, by_hand: [Clue]) {
+  require node < tree.size()
+  require singles_out(tree, node, by_hand) and not uses_position(by_hand)
+
+  claim if describe(tree, node, options) returns address {
+    every each in address.descriptions { not uses_position(each.clues) }
+  }
+
+  prove not has_twin(tree, node)
+}
+
+pub proof fn a_tie_is_never_broken(tree: Tree, address: Address, one: Node, other: Node) {
+  require one < other < tree.size()
+  require leads(tree, one, address) and leads(tree, other, address)
+
+  claim find(tree, address) is :ambiguous(candidates)
+    and candidates.has(one)
+    and candidates.has(other)
+}
+
+pub proof fn a_match_outvotes_every_other_node(tree: Tree, address: Address, other: Node) {
+  require other < tree.size()
+
+  claim if find(tree, address) is :found(winner) and winner.node != other {
+    winner.votes > votes_for(tree, other, address.descriptions)
+  }
+}
+
+// However the rest of the tree changes, no other node takes the place of one that still fits.
+pub proof fn an_intact_node_is_never_passed_over(tree: Tree, address: Address, node: Node) {
+  require node < tree.size()
+  require every each in address.descriptions { fits(tree, node, each.clues) }
+
+  claim match find(tree, address) {
+    :found(winner) => winner.node == node
+    :ambiguous(candidates) => candidates.has(node)
+    :lost => false
+  }
+
+  prove leads(tree, node, address)
+}
+
+pub fn an_unchanged_tree_gives_the_node_back(tree: Tree, node: Node, options: Options) -> Outcome {
+  require node < tree.size()
+  claim result is :found(winner) and winner.node == node and winner.votes == winner.out_of
+
+  address = describe(tree, node, options)
+  proof unique_descriptions_agree(tree, node, address)
+  outcome = find(tree, address)
+  prove if outcome is :ambiguous(tied) {
+    tied[0] < tied[1] and leads(tree, tied[0], address) and leads(tree, tied[1], address)
+  }
+
+  prove leads(tree, node, address)
+  outcome
+}
+
+proof fn unique_descriptions_agree(tree: Tree, node: Node, address: Address) {
+  require node < tree.size()
+  require every each in address.descriptions { singles_out(tree, node, each.clues) }
+
+  claim every other in 0..tree.size() { leads(tree, other, address) == (other == node) }
+  claim votes_for(tree, node, address.descriptions) == address.descriptions.sum(each => each.weight)
+
+  prove fits(tree, node, address.descriptions[0].clues)
+  prove every other in 0..tree.size() {
+    other == node or votes_for(tree, other, address.descriptions) == 0
+  }
+}
+
+pub proof fn a_saved_address_reads_back(address: Address) {
+  claim json.try_decode<Address>(json.encode(address)) == address
+}
