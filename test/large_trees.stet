@@ -1,6 +1,8 @@
-// Times the package on large trees of several shapes. It takes the number of nodes.
+// Describes and finds nodes in large trees of several shapes, and prints how long that took.
 import landmark { Feature, Node, Tree }
 import random
+
+const size = 100_000
 
 // A page has varied features. The others are made of like nodes, which is the hardest case.
 type Shape = page | flat | binary | chain | comb | noise
@@ -32,7 +34,7 @@ fn features_of(shape: Shape, node: Node, edit rng: random.Rng) -> List<Feature> 
   }
 }
 
-fn tree_of(shape: Shape, size: Size) -> Tree {
+fn tree_of(shape: Shape) -> Tree {
   var tree = Tree.new(), rng = random.new(1)
   for node in 0..size {
     parent = if node == 0 { none } else { some(parent_of(shape, node, edit rng)) }
@@ -43,9 +45,8 @@ fn tree_of(shape: Shape, size: Size) -> Tree {
 }
 
 fn main() -> u8 {
-  size = Env.args().first()?.to_int() else 100_000
   for shape in Shape.all {
-    tree = tree_of(shape, size)
+    tree = tree_of(shape)
     for node in [size / 2, size - 1] {
       started = Clock.monotonic()
       address = landmark.describe(tree, node)
