@@ -28,9 +28,14 @@ pub type Match = vote.Match
 // Returns an address for a node. Each of its descriptions matches that node and no other.
 pub fn describe(original: Tree, node: Node, options: Options = Options {}) -> Address {
   require node < original.size()
+  claim terminates
 
   search.describe(original, node, options)
 }
 
 // Lets an address's descriptions vote on which node of a tree it refers to.
-pub fn find(later: Tree, saved: Address) -> Outcome { vote.find(later, saved) }
+pub fn find(later: Tree, saved: Address) -> Outcome {
+  claim terminates
+
+  vote.find(later, saved)
+}

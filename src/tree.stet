@@ -13,7 +13,7 @@ pub data RatedFact { fact: Fact, stability: Stability }
 const unrated: Stability = 1
 
 // A shortcut to the ancestor that's `levels` up.
-type Jump { to: Node, levels: Size }
+type Jump { to: Node, levels: Size } where levels > 0
 
 type Entry {
   parent: Node?,
@@ -177,6 +177,7 @@ internal fn Tree.ancestor(self, node: Node, levels: Size) -> Node? {
 
   var at = node, left = levels
   while left > 0 {
+    decreases left
     invariant at < @size() and @above(at, left) == @above(node, levels)
 
     if @entries[at].jump is some(jump) and jump.levels <= left {
