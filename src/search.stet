@@ -1,9 +1,9 @@
 // Works out a node's address.
 import ./address { Address, Description }
 import ./cheapest
-import ./clue { Clue, Fact, RatedClue }
+import ./clue { Clue, Fact, Place, RatedClue }
 import ./evidence { clues_about }
-import ./greedy { is_solution }
+import ./greedy { has_rival, is_solution }
 import ./matching { fits, holds }
 import ./tree { Node, Tree }
 
@@ -82,9 +82,13 @@ pub fn describe(tree: Tree, target: Node, options: Options = Options {}) -> Addr
     // Half of the tries are held back, so that one hard description can't starve the rest.
     held_back = tries / 2
     var share: Size = tries - held_back
-    chosen = cheapest.improve(tree, target, pool, solution, edit share)
+    best = cheapest.improve(tree, target, pool, solution, edit share)
     tries = held_back + share
-    descriptions.push(description_of(chosen))
+
+    chosen = anchored(best, pool)
+    description = description_of(chosen)
+    proof no_rival_means_unique(tree, target, best, description.clues)
+    descriptions.push(description)
     if descriptions.size == options.max_descriptions { break }
 
     pool = independent_of(chosen, pool)
@@ -93,6 +97,28 @@ pub fn describe(tree: Tree, target: Node, options: Options = Options {}) -> Addr
   }
 
   Address { descriptions }
+}
+
+// "Position 2" may be unique today only because no other list is that long. So a description that
+// relies on the tree's shape also says what the node is and what it's inside, where it can.
+fn anchored(chosen: [RatedClue], pool: [RatedClue]) -> List<RatedClue> {
+  claim result.size >= chosen.size and every rated in chosen { result.has(rated) }
+  claim every rated in result { chosen.has(rated) or pool.has(rated) }
+
+  var clues = copy chosen
+  if chosen.all(rated => rated.clue.fact is :named(_, _)) { return clues }
+  for place in [Place.up(0), Place.any_ancestor] {
+    if chosen.any(rated => is_name_at(rated.clue, place)) { continue }
+    if pool.first_where(rated => is_name_at(rated.clue, place)) is some(anchor) {
+      clues.push(anchor)
+    }
+  }
+
+  clues
+}
+
+fn is_name_at(clue: Clue, place: Place) -> Bool {
+  clue.place == place and clue.fact is :named(_, _)
 }
 
 // Drops the clues about a fact that's been used, wherever they look for it. A feature that's
@@ -185,6 +211,12 @@ fn description_of(chosen: [RatedClue]) -> Description {
   // The node's own clues come first, which is how a person would say it.
   clues = chosen.map(rated => rated.clue).sorted_by(clue => clue.place != :up(0))
   Description { clues, weight }
+}
+
+proof fn no_rival_means_unique(tree: Tree, target: Node, enough: [RatedClue], clues: [Clue]) {
+  require not has_rival(tree, target, enough) and fits(tree, target, clues)
+  require every rated in enough { clues.has(rated.clue) }
+  claim singles_out(tree, target, clues)
 }
 
 proof fn has_a_root(tree: Tree, node: Node) {

@@ -33,7 +33,19 @@ test "depth is used before position" {
 test "position tells twins apart" {
   var tree = Tree()
   for _ in 0..3 { tree.add(none, [:named("kind", "row", 90)]) }
-  expect first_clues(tree, 1) == [Clue { place: :up(0), fact: :position(1) }]
+  expect first_clues(tree, 1)
+    == [Clue { place: :up(0), fact: :position(1) }, named(:up(0), "kind", "row")]
+}
+
+test "a position stays unique when another list grows as long" {
+  var tree = Tree()
+  cart = tree.add(none, [:named("id", "cart", 95)])
+  wishes = tree.add(none, [:named("id", "wishes", 95)])
+  for _ in 0..3 { tree.add(cart, [:named("kind", "row", 90)]) }
+  clues = first_clues(tree, 4)
+
+  for _ in 0..3 { tree.add(wishes, [:named("kind", "row", 90)]) }
+  expect matching.nodes_fitting(tree, clues) == [4]
 }
 
 test "a tree's only node still gets a clue" {
