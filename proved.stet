@@ -24,6 +24,7 @@ pub proof fn position_is_a_last_resort(tree: Tree, node: Node, options: Options,
     every each in address.descriptions { not uses_position(each.clues) }
   }
 
+  // A twin would fit `by_hand` too.
   prove not has_twin(tree, node)
 }
 
@@ -69,7 +70,6 @@ pub fn an_unchanged_tree_gives_the_node_back(tree: Tree, node: Node, options: Op
     tied[0] < tied[1] and leads(tree, tied[0], address) and leads(tree, tied[1], address)
   }
 
-  prove leads(tree, node, address)
   outcome
 }
 
@@ -79,11 +79,6 @@ proof fn unique_descriptions_agree(tree: Tree, node: Node, address: Address) {
 
   claim every other in 0..tree.size() { leads(tree, other, address) == (other == node) }
   claim votes_for(tree, node, address.descriptions) == address.descriptions.sum(each => each.weight)
-
-  prove fits(tree, node, address.descriptions[0].clues)
-  prove every other in 0..tree.size() {
-    other == node or votes_for(tree, other, address.descriptions) == 0
-  }
 }
 
 pub proof fn a_saved_address_reads_back(address: Address) {

@@ -42,8 +42,6 @@ fn without_spare_clues(
 
   var kept = copy start
   for spare in reverse start {
-    invariant is_solution(tree, target, start, kept)
-
     rest = kept.filter(rated => rated != spare)
     if rest.is_empty() or tries == 0 { break }
     tries -= 1

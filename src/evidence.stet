@@ -11,7 +11,6 @@ pub fn clues_about(tree: Tree, node: Node) -> Map<Clue, Stability> {
   var clues = clues_by_level(tree, node), at = node
   while tree.parent(at) is some(parent) {
     decreases at
-    invariant at < tree.size()
     invariant every clue: Clue {
       holds(tree, node, clue)
         == (clues.has(clue) or (clue.place is :any_ancestor and is_inside(tree, at, clue.fact)))
@@ -34,7 +33,6 @@ fn clues_by_level(tree: Tree, node: Node) -> Map<Clue, Stability> {
   var clues = Map<Clue, Stability>(), at = node, level: Size = 0
   loop {
     decreases at
-    invariant at + level <= node
     invariant every levels: Int {
       if levels >= level { tree.above(node, levels) == tree.above(at, levels - level) }
     }

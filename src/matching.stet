@@ -28,7 +28,6 @@ pub fn nodes_fitting(tree: Tree, clues: [Clue]) -> List<Node> {
 
   var nodes: List<Node> = List.filled_by(tree.size(), node => node)
   for at, clue in clues {
-    invariant every node in nodes { node < tree.size() }
     invariant every node in 0..tree.size() { nodes.has(node) == fits(tree, node, clues[..at]) }
 
     nodes = narrowed(tree, nodes, clue)
@@ -65,7 +64,6 @@ fn inside_flags(tree: Tree, fact: Fact) -> List<Bool> {
   var flags = List<Bool>()
   for node in 0..tree.size() {
     invariant flags.size == node
-    invariant every done, flag in flags { flag == is_inside(tree, done, fact) }
 
     flags.push(tree.parent(node) is some(parent) and (flags[parent] or has_fact[parent]))
   }

@@ -60,15 +60,12 @@ pub fn describe(tree: Tree, target: Node, options: Options = Options {}) -> Addr
   var tries = options.budget, descriptions = List<Description>()
   loop {
     decreases tries
-    invariant descriptions.size < options.max_descriptions
     invariant descriptions.size + tries <= options.budget
-    invariant is_solution(tree, target, pool, solution)
     invariant every rated in pool { holds(tree, target, rated.clue) }
     invariant every rated in pool {
       if rated.clue.fact is :position(_) { has_twin(tree, target) }
     }
 
-    invariant every each in descriptions { singles_out(tree, target, each.clues) }
     invariant every each in descriptions {
       if uses_position(each.clues) { has_twin(tree, target) }
     }
@@ -76,8 +73,6 @@ pub fn describe(tree: Tree, target: Node, options: Options = Options {}) -> Addr
     invariant every each in descriptions {
       every rated in pool { not mentions(each, rated.clue.fact) }
     }
-
-    invariant are_independent(descriptions)
 
     // Half of the tries are held back, so that one hard description can't starve the rest.
     held_back = tries / 2

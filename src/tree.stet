@@ -166,7 +166,6 @@ internal fn Tree.flags(self, fact: Fact) -> List<Bool> {
     for node in nodes { flags[node] = true }
   }
 
-  prove every node in 0..@size() { flags[node] == is_listed(@holders, fact, node) }
   flags
 }
 

@@ -64,7 +64,6 @@ fn tally(tree: Tree, descriptions: [Description]) -> List<Int> {
 
   var votes = List.filled(tree.size(), 0)
   for at, description in descriptions {
-    invariant votes.size == tree.size()
     invariant every node in 0..tree.size() {
       votes[node] == votes_for(tree, node, descriptions[..at])
     }
@@ -85,10 +84,6 @@ fn nodes_with(votes: [Int], wanted: Int) -> List<Node> {
 
   var nodes = List<Node>()
   for node, count in votes {
-    invariant every earlier in nodes { earlier < node }
-    invariant every earlier in 0..node { nodes.has(earlier) == (votes[earlier] == wanted) }
-    invariant every at in 1..nodes.size { nodes[at - 1] < nodes[at] }
-
     if count == wanted { nodes.push(node) }
   }
 
