@@ -13,3 +13,13 @@
 5. No two descriptions in an address rely on the same feature.
 6. Every node gets an address, however small the budget. Past its first description, the search keeps to the budget.
 7. An address that I save today reads back the same tomorrow.
+
+## Other rules
+- A clue about any ancestor has 9/10 of its feature's stability, and one about the ancestor n levels up has 1/(n + 1) of it. Both round up. Depth is rated 1.
+- A clue of stability s costs 1 + 100 × (100 − s) / s, and a description costs the sum of its clues.
+- A node may have several features of one name. A feature is its name and its value, compared exactly. If it's listed twice, or several ancestors have it, its best rating counts.
+- A description that uses position or depth also names the node's most stable feature and an ancestor's, if there are any left, even where it would be unique without them.
+- Making one description cheaper may use half of the budget that's left.
+- An address may have fewer descriptions than were asked for, if the features or the budget run out. Position and depth are never used just to get more.
+- A tree may be empty, or have several roots, which count as siblings.
+- The later tree's ratings play no part in a vote. Tied nodes are listed in the order that they were added.

@@ -1,2 +1,74 @@
 # landmark
-Durable addresses for the nodes of any tree. SPEC.md says what it's for, and NOTES.md has its rules.
+Durable addresses for the nodes of any tree. `describe` writes a few short, independent descriptions of a node, from the features that are likeliest to last. `find` lets them vote on a later version of the tree, and answers with a match, an ambiguity or a loss. It's for test recorders, annotation tools and whatever else points into a tree that will be rebuilt tomorrow.
+
+Add it to a program with `stet add DIR tools/landmark`, where DIR is this folder.
+
+```stet
+import json
+import tools/landmark { Address, Tree }
+
+fn main() {
+  // A feature has a name, a value, and a stability from 1 to 100.
+  var today = Tree.new()
+  form = today.add(none, [:named("tag", "form", 80)])
+  today.add(form, [:named("tag", "button", 80), :named("text", "Back", 60)])
+  pay = today.add(form, [:named("tag", "button", 80), :named("text", "Pay", 60), :named("id", "pay", 95)])
+
+  address = landmark.describe(today, pay)
+  Console.print("{address}")  // id="pay" (95) | text="Pay" (60)
+  saved = json.encode(address)
+
+  // The button has moved into a wrapper, and lost its id.
+  var tomorrow = Tree.new()
+  wrapper = tomorrow.add(tomorrow.add(none, [:named("tag", "form", 80)]), [])
+  tomorrow.add(wrapper, [:named("tag", "button", 80), :named("text", "Pay", 60)])
+
+  // This prints: node 2, by 60 of 155 votes
+  match landmark.find(tomorrow, json.decode<Address>(saved)) {
+    :found(winner) => Console.print("node {winner.node}, by {winner.votes} of {winner.out_of} votes")
+    :ambiguous(nodes) => Console.print("one of {nodes}")
+    :lost => Console.print("gone")
+  }
+}
+```
+
+demo/main.stet copies a program's own tree type into a `Tree`, and shows all three outcomes.
+
+## Calls
+| Call | What it does |
+|-|-|
+| `tree.add(parent, features)` | Adds a last child, or a root if `parent` is none. It returns the node's number. These count up from 0, so a list maps them back to your own nodes. |
+| `describe(tree, node, options)` | Returns the node's `Address`, which prints as words and saves as JSON. The options can be left out. |
+| `find(tree, address)` | Returns `:found(match)`, `:ambiguous(nodes)` or `:lost`. |
+
+A feature is `:named(name, value, stability)` or `:position(stability)`. Think of stability as the chance, in percent, that it's the same next time. The tree counts sibling positions itself, and rates them 1 unless you say otherwise. Don't pass a position as a named feature, or it won't be held back as a last resort.
+
+## How it chooses
+A description is a list of clues that must all be true. A clue is about the node (`tag="button"`), any of its ancestors (`inside id="cart"`), or a particular one (`child of tag="li"`, `2 levels below a root`). Named features are used if they can single out the node, then depth, and only then sibling position.
+
+A clue costs more the less stable it is. The search takes the cheapest description that it can find, sets its features aside, and goes again. `Options { max_descriptions: 3, budget: 2_000 }` are the defaults. The budget counts the sets of clues that are tried. A quick first description is free, so a budget of 0 still gives an address.
+
+In the vote, a description gives its weight, which is the stability of its weakest clue, to every node that it matches. Any lead wins. **So a match can be wrong,** as when your node is deleted and another takes its label. Where that would be costly, ask for a majority: `:found(winner) if winner.votes * 2 > winner.out_of`. In the simulated redesign in tests/durability.tests, 600 nodes fare like this:
+
+| | Right | Wrong | Ambiguous | Lost or refused |
+|-|-:|-:|-:|-:|
+| One description | 407 | 10 | 37 | 146 |
+| The defaults | 492 | 16 | 22 | 70 |
+| The defaults, and a majority | 436 | 5 | 22 | 137 |
+
+`describe` takes a few milliseconds on a page of 5,000 nodes, a few tenths of a second on 100,000, and a few seconds on a million. A tree that's one long chain takes up to ten times as long. `find` takes about a tenth of a second on a million nodes.
+
+## What's proved
+These hold for every tree and budget (proved.stet, and the claims on `describe` and `find`):
+- Each description matches its node and no other, in the tree that it was made from. In that tree, `find` gives the node back with all of the votes.
+- Sibling position is used only if no list of clues without it singles out the node.
+- No two descriptions in an address mention the same feature.
+- A tie for the most votes is reported as ambiguous, with exactly the nodes that tied.
+- A match has more votes than any other node. A node is lost exactly when no description matches anything.
+- A node that still fits all of its descriptions is the match, or one of the candidates.
+- An address reads back from JSON unchanged.
+- Neither call runs forever.
+
+**Only tested,** mostly against a plain model: that `add` records the features and positions that you'd expect, the weights, that the first description is the cheapest if the budget allows, the counting of the budget, the refusal of damaged JSON, and that nothing panics.
+
+**Checked at run time:** a node that you pass to `add` or `describe` has to be in that tree, or the call panics.
