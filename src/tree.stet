@@ -42,6 +42,12 @@ pub type Tree { entries: List<Entry>, root_count: Size, holders: Map<Fact, List<
     if entry.parent is some(parent) { parent < node }
   }
 
+  // The counts that new nodes get their positions from.
+  claim @root_count == @entries.count(entry => entry.parent is none)
+  claim every node, entry in @entries {
+    entry.child_count == @entries.count(child => child.parent == node)
+  }
+
   // No two siblings have the same position.
   claim every entry in @entries {
     entry.position
@@ -81,24 +87,50 @@ pub fn Tree.new() -> Tree {
 
 pub fn Tree.size(self) -> Size { @entries.size }
 
+// How many nodes have this parent. With none, it counts the roots.
+internal spec fn Tree.count_under(self, parent: Node?) -> Int {
+  @entries.count(entry => entry.parent == parent)
+}
+
+// Whether a node that's added with this parent, position and features should have a rated fact.
+internal spec fn is_given(
+  rated: RatedFact,
+  parent: Node?,
+  position: Int,
+  features: [Feature],
+) -> Bool {
+  match rated.fact {
+    :named(name, value) => features.has(:named(name, value, rated.stability))
+    :position(index) => index == position
+      and if features.any(feature => feature is :position(_)) {
+        features.has(:position(rated.stability))
+      } else {
+        rated.stability == 1
+      }
+    :root => parent is none and rated.stability == 1
+  }
+}
+
 // Adds a node as the last child of `parent`, or as a root if that's none.
 pub fn Tree.add(edit self, parent: Node?, features: [Feature]) -> ignorable Node {
   require if parent is some(node) { node < @size() }
   claim result == (old self).size() and @size() == result + 1
 
-  jump = parent.map(node => @jump_from_child_of(node))
-  position = if parent is some(node) { @entries[node].child_count } else { @root_count }
-  var facts = features.map(feature => rated_fact(feature, position))
-  if not features.any(feature => feature is :position(_)) {
-    facts.push(RatedFact { fact: :position(position), stability: unrated })
+  // The new node has what the caller gave and nothing else, and comes after its earlier siblings.
+  claim @parent(result) == parent
+  claim every rated: RatedFact {
+    @facts(result).has(rated) == is_given(rated, parent, (old self).count_under(parent), features)
   }
 
-  if parent is some(node) {
-    @entries[node].child_count += 1
-  } else {
-    @root_count += 1
-    facts.push(RatedFact { fact: :root, stability: unrated })
+  // The earlier nodes are as they were.
+  claim every node in 0..result {
+    @parent(node) == (old self).parent(node) and @facts(node) == (old self).facts(node)
   }
+
+  jump = parent.map(node => @jump_from_child_of(node))
+  position = if parent is some(node) { @entries[node].child_count } else { @root_count }
+  facts = facts_from(parent, position, features)
+  if parent is some(node) { @entries[node].child_count += 1 } else { @root_count += 1 }
 
   list_holder(edit @holders, @entries.size, facts)
   @entries.push(Entry { parent, position, jump, facts })
@@ -127,6 +159,28 @@ fn Tree.jump_from_child_of(self, parent: Node) -> Jump {
   }
 
   Jump { to: parent, levels: 1 }
+}
+
+fn facts_from(parent: Node?, position: Size, features: [Feature]) -> List<RatedFact> {
+  claim every rated: RatedFact {
+    result.has(rated) == is_given(rated, parent, position, features)
+  }
+
+  var facts = features.map(feature => rated_fact(feature, position))
+  prove every rated in facts {
+    match rated.fact {
+      :named(name, value) => features.has(:named(name, value, rated.stability))
+      :position(index) => index == position and features.has(:position(rated.stability))
+      :root => false
+    }
+  }
+
+  if not features.any(feature => feature is :position(_)) {
+    facts.push(RatedFact { fact: :position(position), stability: unrated })
+  }
+
+  if parent is none { facts.push(RatedFact { fact: :root, stability: unrated }) }
+  facts
 }
 
 fn rated_fact(feature: Feature, position: Size) -> RatedFact {
