@@ -2,9 +2,60 @@
 import json
 import ./landmark { Address, Clue, Node, Options, Outcome, Tree, describe, find }
 import ./src/matching { fits }
+import ./src/outline { Outline }
 import ./src/search { are_independent, has_twin, singles_out, uses_position }
 import ./src/vote { leads, votes_for }
 
+// The spec's three rules come first. They speak of an `Outline`, which is just the parents and
+// features that a caller gives to `Tree.add`, so they don't rely on how a tree is stored.
+pub proof fn my_node_is_the_only_match(mine: Outline, node: Node, options: Options) {
+  require node < mine.items.size
+
+  claim if mine.tree() returns tree and describe(tree, node, options) returns address {
+    every each in address.descriptions {
+      every other in 0..mine.items.size { mine.matches(other, each.clues) == (other == node) }
+    }
+  }
+}
+
+pub proof fn my_positions_are_a_last_resort(
+  mine: Outline,
+  node: Node,
+  options: Options,
+  by_hand: [Clue],
+) {
+  require node < mine.items.size and not uses_position(by_hand)
+  require every other in 0..mine.items.size { mine.matches(other, by_hand) == (other == node) }
+
+  claim if mine.tree() returns tree and describe(tree, node, options) returns address {
+    every each in address.descriptions { not uses_position(each.clues) }
+  }
+
+  if mine.tree() returns tree { position_is_a_last_resort(tree, node, options, by_hand) }
+}
+
+pub proof fn my_tie_is_ambiguous(mine: Outline, address: Address, one: Node, other: Node) {
+  spec most = mine.votes(one, address)
+
+  require one < other < mine.items.size and mine.votes(other, address) == most > 0
+  require every node in 0..mine.items.size { mine.votes(node, address) <= most }
+
+  claim if mine.tree() returns tree and find(tree, address) returns outcome {
+    outcome is :ambiguous(candidates) and every node: Node {
+      candidates.has(node) == (node < mine.items.size and mine.votes(node, address) == most)
+    }
+  }
+
+  if mine.tree() returns tree {
+    prove every node in 0..mine.items.size {
+      mine.votes(node, address) == votes_for(tree, node, address.descriptions)
+    }
+
+    prove leads(tree, one, address) and leads(tree, other, address)
+  }
+}
+
+// The rest speak of any `Tree`.
 pub proof fn descriptions_are_unique_and_independent(tree: Tree, node: Node, options: Options) {
   require node < tree.size()
 

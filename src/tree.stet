@@ -122,6 +122,10 @@ pub fn Tree.add(edit self, parent: Node?, features: [Feature]) -> ignorable Node
     @facts(result).has(rated) == is_given(rated, parent, (old self).count_under(parent), features)
   }
 
+  claim every other: Node? {
+    @count_under(other) == (old self).count_under(other) + if other == parent { 1 } else { 0 }
+  }
+
   // The earlier nodes are as they were.
   claim every node in 0..result {
     @parent(node) == (old self).parent(node) and @facts(node) == (old self).facts(node)

@@ -1,0 +1,138 @@
+// A tree as its caller knows it: the parent and features of each node, in the order they're added.
+// This says what a clue means without looking at a `Tree`, and proves that a `Tree` agrees. It's
+// only here for proved.stet.
+import ./address { Address }
+import ./clue { Clue, Fact }
+import ./matching { fits, holds, is_inside }
+import ./tree { Feature, Node, RatedFact, Tree, is_given }
+
+pub data Item { parent: Node?, features: List<Feature> }
+
+pub data Outline { items: List<Item> }
+  where every node, item in items {
+    if item.parent is some(parent) { parent < node }
+  }
+
+pub spec fn Outline.matches(self, node: Int, clues: [Clue]) -> Bool {
+  every clue in clues { @is_true(node, clue) }
+}
+
+pub spec fn Outline.votes(self, node: Int, address: Address) -> Int {
+  address.descriptions.sum(each => if @matches(node, each.clues) { each.weight } else { 0 })
+}
+
+pub spec fn Outline.is_true(self, node: Int, clue: Clue) -> Bool {
+  match clue.place {
+    :up(levels) => @is_below(node, levels, clue.fact)
+    :any_ancestor => @is_within(node, clue.fact)
+  }
+}
+
+spec fn Outline.is_below(self, node: Int, levels: Int, fact: Fact) -> Bool {
+  decreases max(levels, 0)
+
+  item = @items.get(node) else return false
+  if levels <= 0 { return @has(node, fact) }
+  item.parent is some(parent) and @is_below(parent, levels - 1, fact)
+}
+
+spec fn Outline.is_within(self, node: Int, fact: Fact) -> Bool {
+  decreases max(node, 0)
+
+  parent = @items.get(node)?.parent else return false
+  @has(parent, fact) or @is_within(parent, fact)
+}
+
+spec fn Outline.has(self, node: Int, fact: Fact) -> Bool {
+  item = @items.get(node) else return false
+  match fact {
+    :named(name, value) => any feature in item.features {
+      feature is :named(its_name, its_value, _) and its_name == name and its_value == value
+    }
+    :position(index) => index == @items[..node].count(earlier => earlier.parent == item.parent)
+    :root => item.parent is none
+  }
+}
+
+// Adds each item to a new tree, as a caller would.
+pub fn Outline.tree(self) -> Tree {
+  claim result.size() == @items.size
+  claim every node in 0..@items.size {
+    every clue: Clue { holds(result, node, clue) == @is_true(node, clue) }
+  }
+
+  var built = Tree.new()
+  for at, item in @items {
+    invariant built.size() == at and is_copied(self, built)
+    invariant every parent: Node? {
+      built.count_under(parent) == @items[..at].count(earlier => earlier.parent == parent)
+    }
+
+    spec before = built
+    built.add(item.parent, item.features)
+    proof facts_agree(self, built, at)
+    prove every node in 0..at {
+      every fact: Fact { built.has(node, fact) == before.has(node, fact) }
+    }
+  }
+
+  prove every node in 0..@items.size {
+    every clue: Clue { holds(built, node, clue) == @is_true(node, clue) }
+  } by {
+    clue_agrees(self, built, node, clue)
+  }
+
+  built
+}
+
+// Whether each node of the tree has the parent and the facts of its item.
+spec fn is_copied(outline: Outline, tree: Tree) -> Bool {
+  tree.size() <= outline.items.size and every node in 0..tree.size() {
+    tree.parent(node) == outline.items[node].parent
+      and every fact: Fact { tree.has(node, fact) == outline.has(node, fact) }
+  }
+}
+
+proof fn facts_agree(outline: Outline, tree: Tree, node: Node) {
+  require node < tree.size() and node < outline.items.size
+
+  spec item = outline.items[node]
+  spec position = outline.items[..node].count(earlier => earlier.parent == item.parent)
+
+  require every rated: RatedFact {
+    tree.facts(node).has(rated) == is_given(rated, item.parent, position, item.features)
+  }
+
+  claim every fact: Fact { tree.has(node, fact) == outline.has(node, fact) }
+
+  prove every feature in item.features {
+    match feature {
+      :named(name, value, stability) =>
+        tree.facts(node).has(RatedFact { fact: :named(name, value), stability })
+      :position(stability) =>
+        tree.facts(node).has(RatedFact { fact: :position(position), stability })
+    }
+  }
+
+  prove if item.parent is none {
+    tree.facts(node).has(RatedFact { fact: :root, stability: 1 })
+  }
+
+  prove if not item.features.any(feature => feature is :position(_)) {
+    tree.facts(node).has(RatedFact { fact: :position(position), stability: 1 })
+  }
+}
+
+proof fn clue_agrees(outline: Outline, tree: Tree, node: Node, clue: Clue) {
+  require node < tree.size() and is_copied(outline, tree)
+  decreases node
+  claim holds(tree, node, clue) == outline.is_true(node, clue)
+
+  if tree.parent(node) is some(parent) {
+    match clue.place {
+      :up(0) => {}
+      :up(levels) => clue_agrees(outline, tree, parent, Clue { ..clue, place: :up(levels - 1) })
+      :any_ancestor => clue_agrees(outline, tree, parent, clue)
+    }
+  }
+}
