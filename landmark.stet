@@ -4,7 +4,9 @@
 pub module
 
 import ./src/address
+import ./src/cheapest
 import ./src/clue
+import ./src/greedy
 import ./src/search
 import ./src/tree
 import ./src/vote
@@ -29,6 +31,13 @@ pub type Match = vote.Match
 pub fn describe(original: Tree, node: Node, options: Options = Options {}) -> Address {
   require node < original.size()
   claim terminates
+
+  // There's one free description, by the quick way. All other searching is one call of
+  // `address_from`, which has the caller's budget and is proved to keep to it.
+  claim search.first_solution.calls.size == 1 and search.address_from.calls.size == 1
+  claim before search.address_from(options: passed) { passed == options }
+  claim never uses greedy.find_rival except [search.first_solution, search.address_from]
+  claim never uses cheapest.improve except [search.address_from]
 
   search.describe(original, node, options)
 }

@@ -3,6 +3,7 @@
 // A description has to rule out every rival, so this is a weighted hitting-set problem. The search
 // tries sets of clues in order of cost, and grows each by a clue that rules out one of its rivals.
 // It remembers the rivals that it has met, so most sets are rejected without a pass over the tree.
+import ./budget { sets_tried, tree_scans }
 import ./clue { RatedClue }
 import ./evidence { clues_about }
 import ./greedy { find_rival, is_solution }
@@ -24,7 +25,7 @@ pub fn improve(
 ) -> List<RatedClue> {
   proved require is_solution(tree, target, pool, start)
   claim is_solution(tree, target, pool, result)
-  claim tries <= old tries
+  claim sets_tried() == old tries - tries and tree_scans() <= old tries - tries
 
   trimmed = without_spare_clues(tree, target, start, edit tries)
   cheaper_than(tree, target, pool, cost(trimmed), edit tries) else trimmed
@@ -38,17 +39,23 @@ fn without_spare_clues(
 ) -> List<RatedClue> {
   proved require is_solution(tree, target, start, start)
   claim is_solution(tree, target, start, result)
-  claim tries <= old tries
+  claim sets_tried() == old tries - tries and tree_scans() <= old tries - tries
 
   var kept = copy start
   for spare in reverse start {
+    invariant sets_tried() == old tries - tries and tree_scans() <= old tries - tries
+
     rest = kept.filter(rated => rated != spare)
     if rest.is_empty() or tries == 0 { break }
     tries -= 1
-    if find_rival(tree, target, rest) is none { kept = rest }
+    if is_enough(tree, target, rest) { kept = rest }
   }
 
   kept
+}
+
+fn is_enough(tree: Tree, target: Node, clues: [RatedClue]) -> Bool {
+  find_rival(tree, target, clues) is none
 }
 
 // `ruled_out_by` has a flag for each clue in the pool, and `cheapest` is the first that's set.
@@ -65,12 +72,13 @@ fn cheaper_than(
   edit tries: Size,
 ) -> List<RatedClue>? {
   claim if result is some(chosen) { is_solution(tree, target, pool, chosen) }
-  claim tries <= old tries
+  claim sets_tried() == old tries - tries and tree_scans() <= old tries - tries
 
   var queue = Heap<Candidate>(), seen = Set<List<Size>>(), rivals = List<Rival>()
   queue.push(Candidate { picks: [], rival_at: none, cost: 0 }, comes_before)
   while tries > 0 and queue.pop(comes_before) is some(candidate) and candidate.cost < limit {
     decreases tries
+    invariant sets_tried() == old tries - tries and tree_scans() <= old tries - tries
 
     tries -= 1
 

@@ -1,5 +1,6 @@
 // The quick way to a description: keep adding the most stable clue that rules out a rival.
-import ./clue { RatedClue }
+import ./budget { sets_tried, tree_scans }
+import ./clue { Clue, RatedClue, Stability }
 import ./evidence { clues_about }
 import ./matching { holds, nodes_fitting }
 import ./tree { Node, Tree }
@@ -48,6 +49,11 @@ pub fn solve(
   }
 
   claim if result is some(chosen) and max_clues is some(limit) { chosen.size <= limit }
+  claim if result is some(chosen) {
+    sets_tried() == chosen.size and tree_scans() <= chosen.size + 1
+  }
+
+  claim if max_clues is some(limit) { sets_tried() <= limit and tree_scans() <= limit + 1 }
 
   if max_clues == 0 { return none }
 
@@ -56,13 +62,18 @@ pub fn solve(
     decreases unused.size
     invariant every rated: RatedClue { pool.has(rated) == (chosen.has(rated) or unused.has(rated)) }
     invariant if max_clues is some(limit) { chosen.size <= limit }
+    invariant sets_tried() == chosen.size and tree_scans() == chosen.size
 
     if chosen.size == max_clues { return none }
-    shared = clues_about(tree, rival)
-    chosen.push(unused.remove(try unused.find_where(rated => not shared.has(rated.clue))))
+    chosen.push(try take_clue(edit unused, shared: clues_about(tree, rival)))
   }
 
   // The only node in a tree has no rivals, but may have some in the next version.
-  if chosen.is_empty() { chosen.push(try pool.first()) }
+  if chosen.is_empty() { chosen.push(try take_clue(edit unused, shared: Map())) }
   chosen
+}
+
+// Removes the first clue that a rival doesn't share.
+fn take_clue(edit unused: List<RatedClue>, shared: Map<Clue, Stability>) -> RatedClue? {
+  unused.remove(try unused.find_where(rated => not shared.has(rated.clue)))
 }

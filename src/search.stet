@@ -1,5 +1,6 @@
 // Works out a node's address.
 import ./address { Address, Description }
+import ./budget { sets_tried, tree_scans }
 import ./cheapest
 import ./clue { Clue, Fact, Place, RatedClue }
 import ./evidence { clues_about }
@@ -55,12 +56,34 @@ pub fn describe(tree: Tree, target: Node, options: Options = Options {}) -> Addr
   claim are_independent(result.descriptions)
   claim result.descriptions.size <= min(options.max_descriptions, options.budget + 1)
 
-  start = first_solution(tree, target)
+  address_from(tree, target, first_solution(tree, target), options)
+}
+
+// Makes the first solution cheaper and looks for more, which is the work that the budget pays for.
+fn address_from(tree: Tree, target: Node, take start: Start, options: Options) -> Address {
+  proved require is_solution(tree, target, start.pool, start.chosen)
+  proved require every rated in start.pool { holds(tree, target, rated.clue) }
+  proved require every rated in start.pool {
+    if rated.clue.fact is :position(_) { has_twin(tree, target) }
+  }
+
+  claim every each in result.descriptions { singles_out(tree, target, each.clues) }
+  claim every each in result.descriptions {
+    if uses_position(each.clues) { has_twin(tree, target) }
+  }
+
+  claim are_independent(result.descriptions)
+  claim result.descriptions.size <= min(options.max_descriptions, options.budget + 1)
+  claim sets_tried() <= options.budget
+  claim tree_scans() <= options.budget + result.descriptions.size
+
   var pool = start.pool, solution = start.chosen
   var tries = options.budget, descriptions = List<Description>()
   loop {
     decreases tries
     invariant descriptions.size + tries <= options.budget
+    invariant sets_tried() + tries == options.budget
+    invariant tree_scans() + tries <= options.budget + descriptions.size
     invariant every rated in pool { holds(tree, target, rated.clue) }
     invariant every rated in pool {
       if rated.clue.fact is :position(_) { has_twin(tree, target) }
@@ -142,6 +165,7 @@ data Start { pool: List<RatedClue>, chosen: List<RatedClue> }
 fn first_solution(tree: Tree, target: Node) -> Start {
   require target < tree.size()
   claim is_solution(tree, target, result.pool, result.chosen)
+  claim greedy.solve.calls.size <= 3
   claim every rated in result.pool { holds(tree, target, rated.clue) }
   claim every rated in result.pool {
     if rated.clue.fact is :position(_) { has_twin(tree, target) }

@@ -1,0 +1,38 @@
+import ./clue { Clue }
+
+fn numbers_below(count: Size) -> List<Int> { List.filled_by(count, number => number) }
+
+// Makes a node for each list, with a feature for each of its numbers.
+fn numbered(nodes: [List<Int>]) -> Tree {
+  var tree = Tree()
+  for numbers in nodes {
+    tree.add(none, numbers.map(number => :named("has", "{number}", 90)))
+  }
+
+  tree
+}
+
+fn clue_for(number: Int) -> RatedClue {
+  RatedClue { clue: Clue { place: :up(0), fact: :named("has", "{number}") }, stability: 90 }
+}
+
+test "each attempt to drop a clue costs a try" {
+  tree = numbered([numbers_below(10), numbers_below(9)])
+  pool = numbers_below(10).map(clue_for)
+  given = each(1..=10)
+  var tries: Size = given
+
+  // The first try shows that the last clue is needed, and each of the others drops one.
+  expect improve(tree, 0, pool, pool, edit tries) == pool[..10 - given] + [pool[9]]
+  expect tries == 0
+}
+
+test "a search with no end in sight stops when its tries run out" {
+  // Node 0 has 30 pairs of features. Each rival lacks one pair, so there are 2^30 equal answers.
+  all = numbers_below(60)
+  rivals = numbers_below(30).map(pair => all.filter(number => number / 2 != pair))
+  start = numbers_below(30).map(pair => clue_for(2 * pair))
+  var tries: Size = each(0, 31, 100, 1_000)
+  expect improve(numbered([all] + rivals), 0, all.map(clue_for), start, edit tries) == start
+  expect tries == 0
+}
