@@ -77,12 +77,19 @@ fn address_from(tree: Tree, target: Node, take start: Start, options: Options) -
   claim sets_tried() <= options.budget
   claim tree_scans() <= options.budget + result.descriptions.size
 
+  // Every description is given half of what's really left, rounded up, to get cheaper with.
+  claim cheapest.improve.calls.size == result.descriptions.size
+  claim before cheapest.improve(tries: share) {
+    share == (options.budget - sets_tried()).ceil_div(2)
+  }
+
   var pool = start.pool, solution = start.chosen
   var tries = options.budget, descriptions = List<Description>()
   loop {
     decreases tries
     invariant descriptions.size + tries <= options.budget
     invariant sets_tried() + tries == options.budget
+    invariant cheapest.improve.calls.size == descriptions.size
     invariant tree_scans() + tries <= options.budget + descriptions.size
     invariant every rated in pool { holds(tree, target, rated.clue) }
     invariant every rated in pool {

@@ -112,3 +112,24 @@ test "every description but the first has to be paid for" {
   expect spelled(lettered([90, 80, 70], [""]), Options { budget: 2 }) == ["a", "b"]
   expect spelled(lettered([90, 80, 70], [""]), Options { budget: 4 }) == ["a", "b", "c"]
 }
+
+test "making a description cheaper uses half of the budget, rounded up" {
+  // Only h is needed. Finding that out takes one try, and dropping each other letter takes another.
+  tree = lettered([90; 8], ["abcdefg"])
+  pool = pool_of(tree, 0, :names)
+  budget = each(1..=16)
+  address = address_from(tree, 0, Start { pool, chosen: pool }, Options { budget })
+  expect address.descriptions[0].clues.size == 9 - (budget + 1) / 2
+}
+
+test "a description that's hard to make cheaper leaves budget for the next" {
+  // Each rival lacks one of 30 pairs of features, so no budget could try all of the ways.
+  var tree = Tree()
+  for missing in -1..30 {
+    numbers = List.filled_by(60, number => number).filter(number => number / 2 != missing)
+    tree.add(none, numbers.map(number => :named("has", "{number}", 90)))
+  }
+
+  expect describe(tree, 0, Options { budget: 60 }).descriptions.size == 2
+  expect describe(tree, 0, Options { budget: 59 }).descriptions.size == 1
+}
