@@ -156,6 +156,85 @@ test "with enough budget, no description by names is cheaper than the first" (se
   }
 }
 
+fn clues_of(truths: [Truth]) -> List<Clue> { truths.map(truth => truth.clue) }
+
+fn is_name(clue: Clue) -> Bool { clue.fact is :named(_, _) }
+
+fn is_unique(world: World, chosen: [Truth]) -> Bool {
+  chosen.size > 0 and matched(world, clues_of(chosen)).size == 1
+}
+
+// The clues that an address may use: names if they'll do, or else depth too, or else all of them.
+// Each has the best of its ratings.
+fn usable(nodes: [Plain], world: World, node: Size) -> List<Truth> {
+  known = truths(nodes, node)
+  var all = List<Truth>()
+  for truth in known {
+    if known.all(other => other.clue != truth.clue or other.rating <= truth.rating) {
+      all.push_unique(truth)
+    }
+  }
+
+  names = all.filter(truth => is_name(truth.clue))
+  if is_unique(world, names) { return names }
+  with_depth = all.filter(truth => not is_position(truth.clue))
+  if is_unique(world, with_depth) { with_depth } else { all }
+}
+
+// A description's clues, and those that the descriptions before it had left to choose from.
+data Choice { used: List<Truth>, pool: List<Truth> }
+
+// Follows an address through a pool, and expects its weights to be right. It also returns the clues
+// that are left at the end.
+fn choices(address: Address, take pool: List<Truth>) -> (List<Choice>, List<Truth>) {
+  var all = List<Choice>()
+  for description in address.descriptions {
+    used = pool.filter(truth => description.clues.has(truth.clue))
+    expect used.size == description.clues.size
+    expect used.map(truth => truth.rating).min() == description.weight
+    all.push(Choice { used, pool })
+    pool.retain(truth => not description.clues.any(clue => clue.fact == truth.clue.fact))
+  }
+
+  (all, pool)
+}
+
+// The most stable names at a place, any of which may anchor a description.
+fn anchors(pool: [Truth], place: Place) -> List<Truth> {
+  names = pool.filter(truth => is_name(truth.clue) and truth.clue.place == place)
+  names.filter(truth => names.all(other => other.rating <= truth.rating))
+}
+
+// What a description may have been before it was anchored.
+fn cores(choice: Choice) -> List<List<Truth>> {
+  var all: List<List<Truth>> = [choice.used]
+  if clues_of(choice.used).all(is_name) { return all }
+  for place in [Place.up(0), Place.any_ancestor] {
+    all += all.flat_map(core => {
+      anchors(choice.pool, place).map(anchor => core.filter(truth => truth != anchor))
+    })
+  }
+
+  all
+}
+
+test "with enough budget, each description is the cheapest that's left, until none is" (seed: u32) {
+  var rng = random.new(seed)
+  nodes = random_nodes(edit rng, 1 + rng.below(14))
+  world = world_of(nodes)
+  for node in 0..nodes.size {
+    options = Options { max_descriptions: 1 + rng.below(5), budget: 1_000_000 }
+    address = landmark.describe(tree_of(nodes), node, options)
+    (made, left) = choices(address, usable(nodes, world, node))
+    expect made.size == options.max_descriptions or not is_unique(world, left)
+    for choice in made {
+      expect cores(choice).any(core => {
+        is_unique(world, core) and not has_cheaper(world, [], choice.pool, core.sum(price))
+      })
+    }
+  }
+}
+
 test "the vote on a changed tree agrees with a count by hand" (seed: u32) {
   var rng = random.new(seed)
   nodes = random_nodes(edit rng, 1 + rng.below(14))
