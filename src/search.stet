@@ -133,8 +133,10 @@ fn anchored(chosen: [RatedClue], pool: [RatedClue]) -> List<RatedClue> {
   var clues = copy chosen
   if chosen.all(rated => rated.clue.fact is :named(_, _)) { return clues }
   for place in [Place.up(0), Place.any_ancestor] {
-    if chosen.any(rated => is_name_at(rated.clue, place)) { continue }
-    if pool.first_where(rated => is_name_at(rated.clue, place)) is some(anchor) {
+    anchor = pool.first_where(rated => is_name_at(rated.clue, place)) else continue
+    if not chosen.any(
+      rated => is_name_at(rated.clue, place) and rated.stability == anchor.stability
+    ) {
       clues.push(anchor)
     }
   }

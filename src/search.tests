@@ -48,6 +48,22 @@ test "a position stays unique when another list grows as long" {
   expect matching.nodes_fitting(tree, clues) == [4]
 }
 
+test "a position is anchored by the most stable name, even if it comes with a flimsier one" {
+  var tree = Tree()
+  for color in ["red", "blue"] {
+    list = tree.add(none, [])
+    for _ in 0..2 {
+      tree.add(list, [:named("kind", "row", 90), :named("color", color, 40), :position(50)])
+    }
+  }
+
+  expect first_clues(tree, 2) == [
+    Clue { place: :up(0), fact: :position(1) },
+    named(:up(0), "color", "red"),
+    named(:up(0), "kind", "row"),
+  ]
+}
+
 test "a tree's only node still gets a clue" {
   var bare = Tree(), labeled = Tree()
   bare.add(none, [])

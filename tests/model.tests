@@ -235,6 +235,24 @@ test "with enough budget, each description is the cheapest that's left, until no
   }
 }
 
+test "on any budget, shape is used only if names won't do, and then it's anchored" (seed: u32) {
+  var rng = random.new(seed)
+  nodes = random_nodes(edit rng, 1 + rng.below(14))
+  world = world_of(nodes)
+  for node in 0..nodes.size {
+    for budget in [0, 1 + rng.below(12), 200] {
+      address = landmark.describe(tree_of(nodes), node, Options { budget })
+      (made, _) = choices(address, usable(nodes, world, node))
+      for choice in made.filter(choice => not clues_of(choice.used).all(is_name)) {
+        for place in [Place.up(0), Place.any_ancestor] {
+          best = anchors(choice.pool, place)
+          expect best.is_empty() or best.any(anchor => choice.used.has(anchor))
+        }
+      }
+    }
+  }
+}
+
 test "the vote on a changed tree agrees with a count by hand" (seed: u32) {
   var rng = random.new(seed)
   nodes = random_nodes(edit rng, 1 + rng.below(14))
