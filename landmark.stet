@@ -31,6 +31,7 @@ pub type Match = vote.Match
 pub fn describe(original: Tree, node: Node, options: Options = Options {}) -> Address {
   require node < original.size()
   claim terminates
+  claim never panics
 
   // There's one free description, by the quick way. All other searching is one call of
   // `address_from`, which has the caller's budget and is proved to keep to it.
@@ -45,6 +46,7 @@ pub fn describe(original: Tree, node: Node, options: Options = Options {}) -> Ad
 // Lets an address's descriptions vote on which node of a tree it refers to.
 pub fn find(later: Tree, saved: Address) -> Outcome {
   claim terminates
+  claim never panics
 
   vote.find(later, saved)
 }

@@ -6,7 +6,8 @@
 import ./budget { sets_tried, tree_scans }
 import ./clue { RatedClue }
 import ./evidence { clues_about }
-import ./greedy { find_rival, is_solution }
+import ./greedy { find_rival, has_rival, is_solution }
+import ./matching { holds }
 import ./tree { Node, Tree }
 
 // A clue costs the odds against its lasting, in percent, plus 1 so that shorter is always cheaper.
@@ -64,6 +65,15 @@ type Rival { ruled_out_by: List<Bool>, cheapest: Size }
 // `picks` are indexes in the pool. The last was picked to rule out the rival at `rival_at`.
 type Candidate { picks: List<Size>, rival_at: Size?, cost: Int }
 
+spec fn is_in_range(pool: [RatedClue], rivals: [Rival], candidate: Candidate) -> Bool {
+  (every pick in candidate.picks { pick < pool.size })
+    and if candidate.rival_at is some(at) { at < rivals.size and candidate.picks.size > 0 }
+}
+
+spec fn have_flags(pool: [RatedClue], rivals: [Rival]) -> Bool {
+  every rival in rivals { rival.cheapest < rival.ruled_out_by.size == pool.size }
+}
+
 fn cheaper_than(
   tree: Tree,
   target: Node,
@@ -71,6 +81,8 @@ fn cheaper_than(
   limit: Int,
   edit tries: Size,
 ) -> List<RatedClue>? {
+  proved require not has_rival(tree, target, pool)
+  claim never panics
   claim if result is some(chosen) { is_solution(tree, target, pool, chosen) }
   claim sets_tried() == old tries - tries and tree_scans() <= old tries - tries
 
@@ -78,6 +90,8 @@ fn cheaper_than(
   queue.push(Candidate { picks: [], rival_at: none, cost: 0 }, comes_before)
   while tries > 0 and queue.pop(comes_before) is some(candidate) and candidate.cost < limit {
     decreases tries
+    invariant have_flags(pool, rivals)
+    invariant every queued in queue.items() { is_in_range(pool, rivals, queued) }
     invariant sets_tried() == old tries - tries and tree_scans() <= old tries - tries
 
     tries -= 1
@@ -113,6 +127,10 @@ fn extended(pool: [RatedClue], earlier: [Size], pick: Size, rival_at: Size) -> C
 
 // Swaps a candidate's last pick for the next clue that rules out the same rival.
 fn next_alternative(pool: [RatedClue], rivals: [Rival], candidate: Candidate) -> Candidate? {
+  proved require have_flags(pool, rivals) and is_in_range(pool, rivals, candidate)
+  claim never panics
+  claim if result is some(next) { is_in_range(pool, rivals, next) }
+
   rival_at = try candidate.rival_at
   last = candidate.picks.size - 1
   after = candidate.picks[last] + 1
@@ -123,6 +141,8 @@ fn next_alternative(pool: [RatedClue], rivals: [Rival], candidate: Candidate) ->
 // Of the rivals that the picks leave, finds the one that costs most to rule out. Dealing with that
 // one first shows soonest that a candidate is too costly.
 fn hardest_rival(rivals: [Rival], picks: [Size]) -> Size? {
+  claim if result is some(at) { at < rivals.size }
+
   var hardest: Size? = none
   for at, rival in rivals {
     if picks.any(pick => rival.ruled_out_by[pick]) { continue }
@@ -134,6 +154,10 @@ fn hardest_rival(rivals: [Rival], picks: [Size]) -> Size? {
 }
 
 fn rival_of(tree: Tree, pool: [RatedClue], node: Node) -> Rival {
+  proved require node < tree.size() and any rated in pool { not holds(tree, node, rated.clue) }
+  claim never panics
+  claim result.cheapest < result.ruled_out_by.size == pool.size
+
   shared = clues_about(tree, node)
   ruled_out_by = pool.map(rated => not shared.has(rated.clue))
   cheapest =

@@ -65,6 +65,10 @@ pub type Tree { entries: List<Entry>, root_count: Size, holders: Map<Fact, List<
     }
   }
 
+  claim every node, entry in @entries {
+    if entry.jump is some(jump) { jump.to + jump.levels <= node }
+  }
+
 spec fn is_listed(holders: Map<Fact, List<Node>>, fact: Fact, node: Node) -> Bool {
   holders.get(fact) is some(nodes) and nodes.has(node)
 }
@@ -115,6 +119,7 @@ internal spec fn is_given(
 pub fn Tree.add(edit self, parent: Node?, features: [Feature]) -> ignorable Node {
   require if parent is some(node) { node < @size() }
   claim result == (old self).size() and @size() == result + 1
+  claim never panics
 
   // The new node has what the caller gave and nothing else, and comes after its earlier siblings.
   claim @parent(result) == parent
