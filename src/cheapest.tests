@@ -36,3 +36,10 @@ test "a search with no end in sight stops when its tries run out" {
   expect improve(numbered([all] + rivals), 0, all.map(clue_for), start, edit tries) == start
   expect tries == 0
 }
+
+test "a clue's cost follows from its stability, and a description's is their sum" {
+  stability = each(1..=100)
+  rated = RatedClue { ..clue_for(0), stability }
+  expect cost([rated]) == 10_000 / stability - 99
+  expect cost([rated, clue_for(1)]) == cost([rated]) + 12
+}

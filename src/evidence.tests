@@ -29,3 +29,24 @@ test "a feature that several ancestors share has the best of their ratings" {
   leaf = tree.add(1, [])
   expect clues_about(tree, leaf).get(named(:any_ancestor, "panel")) == 90
 }
+
+test "every rating is rounded up, at any distance" {
+  rating = each(1..=100)
+  var tree = Tree()
+  tree.add(none, [:named("is", "top", rating)])
+  for parent in 0..101 { tree.add(parent, []) }
+  for levels in [1, 2, 7, 33, 99, 101] {
+    clues = clues_about(tree, levels)
+    expect clues.get(named(:up(levels), "top")) == (rating + levels) / (levels + 1)
+    expect clues.get(named(:any_ancestor, "top")) == rating - rating / 10
+  }
+}
+
+test "a feature that's listed twice has the better rating" {
+  (first, second) = each((70, 20), (20, 70))
+  var tree = Tree()
+  tree.add(none, [:named("is", "row", first), :named("is", "row", second)])
+  tree.add(none, [:position(first), :position(second)])
+  expect clues_about(tree, 0).get(named(:up(0), "row")) == 70
+  expect clues_about(tree, 1).get(Clue { place: :up(0), fact: :position(1) }) == 70
+}

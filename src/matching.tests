@@ -39,3 +39,18 @@ test "nothing is above a root, or in an empty tree" {
   expect nodes_fitting(sample(), [kind_at(:up(each(4, 1 << 56)), "page")]).is_empty()
   expect nodes_fitting(Tree(), [kind_at(:any_ancestor, "page")]).is_empty()
 }
+
+test "a feature is its name and its value, compared exactly" {
+  var tree = Tree()
+  for (name, value) in [
+    ("kind", "a"),
+    ("kind", "A"),
+    ("kind", "a "),
+    ("Kind", "a"),
+    ("kin", "da"),
+  ] {
+    tree.add(none, [:named(name, value, 90)])
+  }
+
+  expect nodes_fitting(tree, [kind_at(:up(0), "a")]) == [0]
+}

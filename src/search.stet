@@ -233,6 +233,9 @@ fn description_of(chosen: [RatedClue]) -> Description {
     any rated in chosen { rated.clue == clue }
   }
 
+  claim every rated in chosen { result.weight <= rated.stability }
+  claim any rated in chosen { result.weight == rated.stability }
+
   var weight = chosen[0].stability
   for rated in chosen { weight = min(weight, rated.stability) }
 

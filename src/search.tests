@@ -149,3 +149,7 @@ test "a description that's hard to make cheaper leaves budget for the next" {
   expect describe(tree, 0, Options { budget: 60 }).descriptions.size == 2
   expect describe(tree, 0, Options { budget: 59 }).descriptions.size == 1
 }
+
+test "the defaults are those in the README" {
+  expect Options {} == Options { max_descriptions: 3, budget: 2_000 }
+}
