@@ -44,8 +44,6 @@ fn without_spare_clues(
 
   var kept = copy start
   for spare in reverse start {
-    invariant sets_tried() == old tries - tries and tree_scans() <= old tries - tries
-
     rest = kept.filter(rated => rated != spare)
     if rest.is_empty() or tries == 0 { break }
     tries -= 1

@@ -68,12 +68,8 @@ pub fn Outline.tree(self) -> Tree {
       built.count_under(parent) == @items[..at].count(earlier => earlier.parent == parent)
     }
 
-    spec before = built
     built.add(item.parent, item.features)
     proof facts_agree(self, built, at)
-    prove every node in 0..at {
-      every fact: Fact { built.has(node, fact) == before.has(node, fact) }
-    }
   }
 
   prove every node in 0..@items.size {

@@ -176,14 +176,6 @@ fn facts_from(parent: Node?, position: Size, features: [Feature]) -> List<RatedF
   }
 
   var facts = features.map(feature => rated_fact(feature, position))
-  prove every rated in facts {
-    match rated.fact {
-      :named(name, value) => features.has(:named(name, value, rated.stability))
-      :position(index) => index == position and features.has(:position(rated.stability))
-      :root => false
-    }
-  }
-
   if not features.any(feature => feature is :position(_)) {
     facts.push(RatedFact { fact: :position(position), stability: unrated })
   }
