@@ -56,6 +56,7 @@ spec fn Outline.has(self, node: Int, fact: Fact) -> Bool {
 
 // Adds each item to a new tree, as a caller would.
 pub fn Outline.tree(self) -> Tree {
+  claim never panics
   claim result.size() == @items.size
   claim every node in 0..@items.size {
     every clue: Clue { holds(result, node, clue) == @is_true(node, clue) }
