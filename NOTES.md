@@ -19,7 +19,8 @@
 - A clue of stability s costs 1 + 100 × (100 − s) / s, and a description costs the sum of its clues.
 - A node may have several features of one name. A feature is its name and its value, compared exactly. If it's listed twice, or several ancestors have it, its best rating counts.
 - A description that uses position or depth also names the node's most stable feature and an ancestor's, if there are any left, even where it would be unique without them.
-- Making one description cheaper may use half of the budget that's left.
+- The budget counts the sets of clues that are tried: one for each clue that's added to a later description, one for each attempt to drop a clue, and one for each set that's considered as a cheaper one.
+- Making one description cheaper may use half of the budget that's left, rounded up.
 - An address may have fewer descriptions than were asked for, if the features or the budget run out. Position and depth are never used just to get more.
 - A tree may be empty, or have several roots, which count as siblings.
 - The later tree's ratings play no part in a vote. Tied nodes are listed in the order that they were added.

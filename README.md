@@ -59,16 +59,30 @@ In the vote, a description gives its weight, which is the stability of its weake
 `describe` takes a few milliseconds on a page of 5,000 nodes, a few tenths of a second on 100,000, and a few seconds on a million. A tree that's one long chain takes up to ten times as long. `find` takes about a tenth of a second on a million nodes.
 
 ## What's proved
-These hold for every tree and budget (proved.stet, and the claims on `describe` and `find`):
+These hold for every tree and budget. The claims are in proved.stet, and on the functions named below.
+
+**Your tree.** `add` records the parent, features and ratings that you give it, and nothing else but the node's position, which is the number of its earlier siblings, and whether it's a root. It leaves the earlier nodes as they were. So a clue is true in a `Tree` exactly when it's true of the parents and features that you gave (src/outline.stet), and what follows is about your own tree.
+
+**Addresses and votes.**
 - Each description matches its node and no other, in the tree that it was made from. In that tree, `find` gives the node back with all of the votes.
-- Sibling position is used only if no list of clues without it singles out the node.
+- Sibling position is used only if no list of clues without it singles out the node. That means the positions that the tree counts, and not one that you pass as a named feature.
 - No two descriptions in an address mention the same feature.
 - A tie for the most votes is reported as ambiguous, with exactly the nodes that tied.
 - A match has more votes than any other node. A node is lost exactly when no description matches anything.
 - A node that still fits all of its descriptions is the match, or one of the candidates.
-- An address reads back from JSON unchanged.
-- Neither call runs forever.
+- An address reads back from JSON unchanged, in the same version of this package.
+- Every node gets an address, and every address an answer: `describe` and `find` always end, and neither they nor `add` panic on a node that's in the tree. They can still run out of memory.
 
-**Only tested,** mostly against a plain model: that `add` records the features and positions that you'd expect, the weights, that the first description is the cheapest if the budget allows, the counting of the budget, the refusal of damaged JSON, and that nothing panics.
+**The budget** (`describe`, and `address_from` in src/search.stet). These count the calls that do the work, so a try that isn't charged for breaks the proof.
+- Past its first, quick description, the search tries no more sets of clues than the budget. It tests at most that many against the whole tree, plus one for each description.
+- Each description is given half of the budget that's left, rounded up, to get cheaper with, and uses no more.
+- That limits tries, and not time, since a try takes longer in a larger tree.
+
+**Only tested,** mostly against a plain model:
+- Each description is the cheapest that's left, if the budget allows, and an address is then short only if there's no further description.
+- Depth is used only if names won't do, and a description by depth or position also has the most stable names.
+- The clues' ratings and costs, and so the weights. Two steps are proved, the rounding of an ancestor's rating and that a description weighs as much as its weakest clue, but not that the right ratings reach them.
+- The saved form is the same as in earlier versions, and damaged JSON is refused.
+- How well addresses survive a redesign. The times above are only measured.
 
 **Checked at run time:** a node that you pass to `add` or `describe` has to be in that tree, or the call panics.
