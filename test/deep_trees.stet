@@ -1,0 +1,31 @@
+// Describes nodes in long chains, where a description can need a clue for every level above its
+// node. It fails if that's slow.
+import landmark { Node, Options, Tree }
+
+// Each case takes about a second at most, so this leaves room for a slow or busy machine.
+const time_limit = 15s
+
+// A sum of 2,000 terms as a parser nests it, with a minus at some of its levels.
+fn long_sum(minuses: [Node]) -> Tree {
+  var tree = Tree.new()
+  for node in 0..2_000 {
+    operator = if minuses.has(node) { "-" } else { "+" }
+    tree.add(Node.of(node - 1), [:named("operator", operator, 85)])
+  }
+
+  tree
+}
+
+fn is_quick(minuses: [Node], node: Node, options: Options) -> Bool {
+  tree = long_sum(minuses)
+  started = Clock.monotonic()
+  address = landmark.describe(tree, node, options)
+  time = Clock.monotonic() - started
+  clues = address.descriptions.map(each => each.clues.size)
+  Console.print("node {node}, minuses {minuses}, budget {options.budget}: {time}, clues {clues}")
+  time < time_limit and landmark.find(tree, address) is :found(winner) and winner.node == node
+}
+
+fn main() -> u8 {
+  if is_quick([1_001], 1_000, Options {}) { 0 } else { 1 }
+}
