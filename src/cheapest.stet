@@ -3,7 +3,7 @@
 // A description has to rule out every rival, so this is a weighted hitting-set problem. The search
 // tries sets of clues in order of cost, and grows each by a clue that rules out one of its rivals.
 // It remembers the rivals that it has met, so most sets are rejected without a pass over the tree.
-import ./budget { sets_tried, tree_scans }
+import ./budget { sets_tried, tree_passes, tree_scans }
 import ./clue { RatedClue }
 import ./evidence { clues_about }
 import ./greedy { find_rival, has_rival, is_solution }
@@ -41,6 +41,9 @@ fn without_spare_clues(
   proved require is_solution(tree, target, start, start)
   claim is_solution(tree, target, start, result)
   claim sets_tried() == old tries - tries and tree_scans() <= old tries - tries
+
+  // Once each clue has been looked up, a try costs the same however many there are.
+  claim tree_passes() <= start.size + 2 * (old tries - tries)
 
   var kept = copy start
   for spare in reverse start {

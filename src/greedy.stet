@@ -1,5 +1,5 @@
 // The quick way to a description: keep adding the most stable clue that rules out a rival.
-import ./budget { sets_tried, tree_scans }
+import ./budget { sets_tried, tree_passes, tree_scans }
 import ./clue { Clue, RatedClue, Stability }
 import ./evidence { clues_about }
 import ./matching { holds, nodes_fitting }
@@ -54,6 +54,9 @@ pub fn solve(
   }
 
   claim if max_clues is some(limit) { sets_tried() <= limit and tree_scans() <= limit + 1 }
+
+  // Adding a clue costs the same, however many there are already.
+  claim tree_passes() <= if result is some(chosen) { chosen.size } else { pool.size }
 
   if max_clues == 0 { return none }
 

@@ -1,6 +1,7 @@
 // Describes nodes in long chains, where a description can need a clue for every level above its
 // node. It fails if that's slow.
 import landmark { Node, Options, Tree }
+import random
 
 // Each case takes about a second at most, so this leaves room for a slow or busy machine.
 const time_limit = 15s
@@ -27,5 +28,18 @@ fn is_quick(minuses: [Node], node: Node, options: Options) -> Bool {
 }
 
 fn main() -> u8 {
-  if is_quick([1_001], 1_000, Options {}) { 0 } else { 1 }
+  if not is_quick([1_001], 1_000, Options {}) { return 1 }
+
+  // Just above a minus, names tell a node from each one below it by a different clue. The budget
+  // decides which parts of the search get to work on a description that long.
+  var rng = random.new(1)
+  for budget in [0, 2_000, 20_000] {
+    for others in 0..3 {
+      node = 1_000 + rng.below(200)
+      minuses: List<Node> = [node + 1] + List.filled_by(others, _ => rng.below(2_000))
+      if not is_quick(minuses, node, Options { budget }) { return 1 }
+    }
+  }
+
+  0
 }
