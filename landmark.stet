@@ -6,8 +6,8 @@ pub module
 import ./src/address
 import ./src/cheapest
 import ./src/clue
-import ./src/greedy
 import ./src/search
+import ./src/sieve
 import ./src/tree
 import ./src/vote
 
@@ -37,7 +37,7 @@ pub fn describe(original: Tree, node: Node, options: Options = Options {}) -> Ad
   // `address_from`, which has the caller's budget and is proved to keep to it.
   claim search.first_solution.calls.size == 1 and search.address_from.calls.size == 1
   claim before search.address_from(options: passed) { passed == options }
-  claim never uses greedy.find_rival except [search.first_solution, search.address_from]
+  claim never uses sieve.Sieve.find_rival except [search.first_solution, search.address_from]
   claim never uses cheapest.improve except [search.address_from]
 
   search.describe(original, node, options)

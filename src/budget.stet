@@ -2,15 +2,18 @@
 // that do the work, and not what the search says that it has spent.
 import ./cheapest
 import ./greedy
+import ./sieve { Sieve }
 import ./tree { Tree }
 
 // A try adds a clue to a set, drops one from it, or takes another set from the queue.
 pub spec fn sets_tried() -> Int {
-  greedy.take_clue.calls.size + cheapest.is_enough.calls.size + cheapest.next_alternative.calls.size
+  greedy.take_clue.calls.size
+    + cheapest.drop_if_spare.calls.size
+    + cheapest.next_alternative.calls.size
 }
 
 // Testing a set against the whole tree is what takes the time.
-pub spec fn tree_scans() -> Int { greedy.find_rival.calls.size }
+pub spec fn tree_scans() -> Int { Sieve.find_rival.calls.size }
 
 // Each pass over the tree, to see which nodes one clue is true of, starts with this call.
 pub spec fn tree_passes() -> Int { Tree.flags.calls.size }

@@ -6,8 +6,9 @@
 import ./budget { sets_tried, tree_passes, tree_scans }
 import ./clue { RatedClue }
 import ./evidence { clues_about }
-import ./greedy { find_rival, has_rival, is_solution }
+import ./greedy { is_solution }
 import ./matching { holds }
+import ./sieve { Sieve, has_rival }
 import ./tree { Node, Tree }
 
 // A clue costs the odds against its lasting, in percent, plus 1 so that shorter is always cheaper.
@@ -45,19 +46,33 @@ fn without_spare_clues(
   // Once each clue has been looked up, a try costs the same however many there are.
   claim tree_passes() <= start.size + 2 * (old tries - tries)
 
-  var kept = copy start
-  for spare in reverse start {
-    rest = kept.filter(rated => rated != spare)
-    if rest.is_empty() or tries == 0 { break }
+  if tries == 0 or start.size == 1 { return start }
+
+  var kept = Sieve(tree)
+  kept.change_to(tree, start)
+  for at in reverse 0..start.size {
+    invariant kept.is_for(tree) and at <= kept.clues.size
+    invariant is_solution(tree, target, start, kept.clues)
+    invariant sets_tried() == old tries - tries and tree_scans() == old tries - tries
+    invariant tree_passes() <= start.size + 2 * (old tries - tries)
+
+    if kept.clues.size == 1 or tries == 0 { break }
     tries -= 1
-    if is_enough(tree, target, rest) { kept = rest }
+    drop_if_spare(tree, target, edit kept, at)
   }
 
-  kept
+  kept.clues
 }
 
-fn is_enough(tree: Tree, target: Node, clues: [RatedClue]) -> Bool {
-  find_rival(tree, target, clues) is none
+fn drop_if_spare(tree: Tree, target: Node, edit kept: Sieve, at: Size) {
+  proved require kept.is_for(tree) and at < kept.clues.size and kept.clues.size > 1
+  proved require not has_rival(tree, target, kept.clues)
+  claim kept.is_for(tree) and is_solution(tree, target, old kept.clues, kept.clues)
+  claim kept.clues.size >= (old kept.clues).size - 1
+  claim tree_scans() == 1 and tree_passes() <= 2
+
+  rated = kept.remove(tree, at)
+  if kept.find_rival(tree, target) is not none { kept.insert(tree, at, rated) }
 }
 
 // `ruled_out_by` has a flag for each clue in the pool, and `cheapest` is the first that's set.
@@ -88,10 +103,11 @@ fn cheaper_than(
   claim sets_tried() == old tries - tries and tree_scans() <= old tries - tries
 
   var queue = Heap<Candidate>(), seen = Set<List<Size>>(), rivals = List<Rival>()
+  var sieve = Sieve(tree)
   queue.push(Candidate { picks: [], rival_at: none, cost: 0 }, comes_before)
   while tries > 0 and queue.pop(comes_before) is some(candidate) and candidate.cost < limit {
     decreases tries
-    invariant have_flags(pool, rivals)
+    invariant sieve.is_for(tree) and have_flags(pool, rivals)
     invariant every queued in queue.items() { is_in_range(pool, rivals, queued) }
     invariant sets_tried() == old tries - tries and tree_scans() <= old tries - tries
 
@@ -103,7 +119,8 @@ fn cheaper_than(
 
     rival_at = hardest_rival(rivals, candidate.picks) else {
       chosen = picked(pool, candidate.picks)
-      node = find_rival(tree, target, chosen)
+      sieve.change_to(tree, chosen)
+      node = sieve.find_rival(tree, target)
         else return if chosen.is_empty() { none } else { chosen }
       rivals.push(rival_of(tree, pool, node))
       rivals.size - 1

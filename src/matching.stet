@@ -55,6 +55,23 @@ fn narrowed(tree: Tree, nodes: [Node], clue: Clue) -> List<Node> {
   }
 }
 
+// Says for each node whether the clue is true of it.
+pub fn clue_flags(tree: Tree, clue: Clue) -> List<Bool> {
+  claim result.size == tree.size()
+  claim every node, flag in result { flag == holds(tree, node, clue) }
+
+  match clue.place {
+    :up(0) => tree.flags(clue.fact)
+    :up(levels) => {
+      has_fact = tree.flags(clue.fact)
+      List.filled_by(tree.size(), node => {
+        tree.ancestor(node, levels) is some(ancestor) and has_fact[ancestor]
+      })
+    }
+    :any_ancestor => inside_flags(tree, clue.fact)
+  }
+}
+
 // Says for each node whether an ancestor has the fact. It takes one pass, however deep the tree is.
 fn inside_flags(tree: Tree, fact: Fact) -> List<Bool> {
   claim result.size == tree.size()

@@ -4,8 +4,9 @@ import ./budget { sets_tried, tree_scans }
 import ./cheapest
 import ./clue { Clue, Fact, Place, RatedClue }
 import ./evidence { clues_about }
-import ./greedy { has_rival, is_solution }
+import ./greedy { is_solution }
 import ./matching { fits, holds }
+import ./sieve { has_rival }
 import ./tree { Node, Tree }
 
 pub type Count = Int where it >= 1

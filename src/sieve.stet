@@ -1,0 +1,99 @@
+// Tests one set of clues after another against the whole tree. A clue that comes or goes takes one
+// pass over the tree, however many others stay.
+import ./budget { tree_passes }
+import ./clue { RatedClue }
+import ./matching { clue_flags, holds }
+import ./tree { Node, Tree }
+
+// A rival is another node that all of these clues are true of.
+pub spec fn is_rival(tree: Tree, target: Node, clues: [RatedClue], node: Int) -> Bool {
+  node != target and every rated in clues { holds(tree, node, rated.clue) }
+}
+
+pub spec fn has_rival(tree: Tree, target: Node, clues: [RatedClue]) -> Bool {
+  any node in 0..tree.size() { is_rival(tree, target, clues, node) }
+}
+
+pub type Sieve { pub readonly clues: List<RatedClue>, misses: List<Int> }
+
+// `misses` says for each node of the tree how many of the clues aren't true of it.
+pub spec fn Sieve.is_for(self, tree: Tree) -> Bool {
+  @misses.size == tree.size() and every node in 0..tree.size() {
+    @misses[node] == @clues.count(rated => not holds(tree, node, rated.clue))
+  }
+}
+
+pub fn Sieve.new(tree: Tree) -> Sieve {
+  claim result.is_for(tree) and result.clues.is_empty()
+
+  Sieve { clues: [], misses: List.filled(tree.size(), 0) }
+}
+
+pub fn Sieve.insert(edit self, tree: Tree, at: Size, take rated: RatedClue) {
+  proved require @is_for(tree) and at <= @clues.size
+  claim @is_for(tree) and @clues == (old @clues)[..at] + [rated] + (old @clues)[at..]
+  claim tree_passes() == 1
+  claim never panics
+
+  is_true = clue_flags(tree, rated.clue)
+  for node, edit count in @misses {
+    count += if is_true[node] { 0 } else { 1 }
+  }
+
+  @clues.insert(at, rated)
+}
+
+pub fn Sieve.push(edit self, tree: Tree, take rated: RatedClue) {
+  proved require @is_for(tree)
+  claim @is_for(tree) and @clues == old @clues + [rated]
+  claim tree_passes() == 1
+
+  @insert(tree, @clues.size, rated)
+}
+
+pub fn Sieve.remove(edit self, tree: Tree, at: Size) -> ignorable RatedClue {
+  proved require @is_for(tree) and at < @clues.size
+  claim @is_for(tree) and @clues == (old @clues)[..at] + (old @clues)[at + 1..]
+  claim result == (old @clues)[at]
+  claim tree_passes() == 1
+  claim never panics
+
+  rated = @clues.remove(at)
+  is_true = clue_flags(tree, rated.clue)
+  for node, edit count in @misses {
+    count -= if is_true[node] { 0 } else { 1 }
+  }
+
+  rated
+}
+
+// Keeps the clues that both lists start with, unless it's quicker to start again.
+pub fn Sieve.change_to(edit self, tree: Tree, clues: [RatedClue]) {
+  proved require @is_for(tree)
+  claim @is_for(tree) and @clues == clues
+  claim tree_passes() <= clues.size
+  claim never panics
+
+  var same = 0
+  while same < min(clues.size, @clues.size) and clues[same] == @clues[same] { same += 1 }
+  if same < @clues.size - same { self = Sieve(tree) }
+  while @clues.size > same { @remove(tree, @clues.size - 1) }
+  for rated in clues[@clues.size..] { @push(tree, rated) }
+}
+
+pub fn Sieve.find_rival(self, tree: Tree, target: Node) -> Node? {
+  proved require @is_for(tree)
+  claim if result is some(rival) {
+    rival < tree.size() and is_rival(tree, target, @clues, rival)
+  } else {
+    not has_rival(tree, target, @clues)
+  }
+
+  var rivals = List<Node>()
+  for node in 0..tree.size() {
+    if @misses[node] == 0 and node != target { rivals.push(node) }
+  }
+
+  // In a long chain of like nodes, ruling out the middle one tends to rule out half of them.
+  try rivals.get(rivals.size / 2)
+}

@@ -1,0 +1,45 @@
+import random
+import ./clue { Clue, Place }
+import ./matching { nodes_fitting }
+
+fn random_clue(edit rng: random.Rng) -> RatedClue {
+  place: Place = if rng.below(4) == 0 { :any_ancestor } else { :up(rng.below(3)) }
+  RatedClue { clue: Clue { place, fact: :named("is", "{rng.below(3)}") }, stability: 90 }
+}
+
+fn random_tree(edit rng: random.Rng) -> Tree {
+  var tree = Tree()
+  for node in 0..rng.below(12) {
+    parent = Node.of(rng.below(node + 1) - 1)
+    tree.add(parent, List.filled_by(4, _ => :named("is", "{rng.below(3)}", 90)))
+  }
+
+  tree
+}
+
+test "however its clues come and go, a sieve agrees with testing them afresh" (seed: u32) {
+  var rng = random.new(seed)
+  tree = random_tree(edit rng)
+  var sieve = Sieve(tree), clues = List<RatedClue>()
+  for _ in 0..20 {
+    at = rng.below(clues.size + 1)
+    match rng.below(3) {
+      0 if at < clues.size => expect sieve.remove(tree, at) == clues.remove(at)
+      1 => {
+        clues.insert(at, random_clue(edit rng))
+        sieve.insert(tree, at, clues[at])
+      }
+      else => {
+        clues = clues[..at] + List.filled_by(rng.below(3), _ => random_clue(edit rng))
+        sieve.change_to(tree, clues)
+      }
+    }
+
+    expect sieve.clues == clues
+    for target in 0..tree.size() {
+      rivals = nodes_fitting(tree, clues.map(rated => rated.clue)).filter(node => node != target)
+      found = sieve.find_rival(tree, target)
+      expect if found is some(rival) { rivals.has(rival) } else { rivals.is_empty() }
+    }
+  }
+}
