@@ -153,3 +153,12 @@ test "a description that's hard to make cheaper leaves budget for the next" {
 test "the defaults are those in the README" {
   expect Options {} == Options { max_descriptions: 3, budget: 2_000 }
 }
+
+test "two equal chains don't take a clue for each level" {
+  var tree = Tree()
+  for node in 0..400 {
+    tree.add(if node % 200 == 0 { none } else { node - 1 }, [:named("kind", "sum", 85)])
+  }
+
+  expect describe(tree, 199, Options { budget: 0 }).descriptions[0].clues.size <= 30
+}
