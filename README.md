@@ -54,7 +54,7 @@ In the vote, a description gives its weight, which is the stability of its weake
 |-|-:|-:|-:|-:|
 | One description | 407 | 10 | 37 | 146 |
 | The defaults | 492 | 16 | 22 | 70 |
-| The defaults, and a majority | 436 | 5 | 22 | 137 |
+| The defaults, and a majority | 435 | 5 | 22 | 138 |
 
 `describe` takes a few milliseconds on a page of 5,000 nodes, a few tenths of a second on 100,000, and a few seconds on a million. A tree that's one long chain takes up to ten times as long. `find` takes about a tenth of a second on a million nodes.
 

@@ -57,11 +57,8 @@ test "a position is anchored by the most stable name, even if it comes with a fl
     }
   }
 
-  expect first_clues(tree, 2) == [
-    Clue { place: :up(0), fact: :position(1) },
-    named(:up(0), "color", "red"),
-    named(:up(0), "kind", "row"),
-  ]
+  expect first_clues(tree, 2).map(clue => "{clue}").sorted()
+    == [`color="red"`, `kind="row"`, "position 1"]
 }
 
 test "a tree's only node still gets a clue" {

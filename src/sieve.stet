@@ -94,6 +94,16 @@ pub fn Sieve.find_rival(self, tree: Tree, target: Node) -> Node? {
     if @misses[node] == 0 and node != target { rivals.push(node) }
   }
 
-  // In a long chain of like nodes, ruling out the middle one tends to rule out half of them.
-  try rivals.get(rivals.size / 2)
+  // In chains of like nodes, the clue that rules out one rival tends to rule out all that are less
+  // deep. That's half of them on average, but a rule such as "the middle one" can pick the least
+  // deep every time.
+  if rivals.is_empty() { none } else { rivals[scattered_below(rivals.size)] }
+}
+
+// A number that looks random but is the same on every run, by Fibonacci hashing.
+fn scattered_below(limit: Size) -> Size {
+  proved require limit > 0
+  claim result < limit
+
+  Int((u64(limit) *% 0x9e37_79b9_7f4a_7c15) >> 32) % limit
 }

@@ -5,7 +5,7 @@ import random
 const size = 100_000
 
 // A page has varied features. The others are made of like nodes, which is the hardest case.
-type Shape = page | flat | binary | chain | comb | noise
+type Shape = page | flat | binary | chain | two_chains | comb | noise
 
 fn parent_of(shape: Shape, node: Node, edit rng: random.Rng) -> Node {
   match shape {
@@ -13,6 +13,7 @@ fn parent_of(shape: Shape, node: Node, edit rng: random.Rng) -> Node {
     :flat => 0
     :binary => (node - 1) / 2
     :chain => node - 1
+    :two_chains => if node == size / 2 + 1 { 0 } else { node - 1 }
     :comb => (node - 1) / 2 * 2
   }
 }
@@ -30,7 +31,7 @@ fn features_of(shape: Shape, node: Node, edit rng: random.Rng) -> List<Feature> 
       features
     }
     :noise => List.filled_by(8, bit => Feature.named("bit {bit}", "{rng.below(2)}", 90))
-    :flat | :binary | :chain | :comb => [:named("tag", "div", 85)]
+    :flat | :binary | :chain | :two_chains | :comb => [:named("tag", "div", 85)]
   }
 }
 
