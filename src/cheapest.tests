@@ -43,3 +43,16 @@ test "a clue's cost follows from its stability, and a description's is their sum
   expect cost([rated]) == 10_000 / stability - 99
   expect cost([rated, clue_for(1)]) == cost([rated]) + 12
 }
+
+test "the rival that's dealt with first is the costliest of those that are left" {
+  rivals = [
+    Rival { ruled_out_by: [true, true, false, false], cheapest: 0 },
+    Rival { ruled_out_by: [false, false, true, false], cheapest: 2 },
+    Rival { ruled_out_by: [false, true, false, true], cheapest: 1 },
+  ]
+
+  expect hardest_rival(rivals, []) == 1
+  expect hardest_rival(rivals, [2]) == 2
+  expect hardest_rival(rivals, [2, 3]) == 0
+  expect hardest_rival(rivals, [1, 2]) is none
+}
