@@ -6,6 +6,7 @@ pub module
 import ./src/address
 import ./src/cheapest
 import ./src/clue
+import ./src/matching
 import ./src/search
 import ./src/sieve
 import ./src/tree
@@ -39,6 +40,7 @@ pub fn describe(original: Tree, node: Node, options: Options = Options {}) -> Ad
   claim before search.address_from(options: passed) { passed == options }
   claim never uses sieve.Sieve.find_rival except [search.first_solution, search.address_from]
   claim never uses cheapest.improve except [search.address_from]
+  claim never uses matching.nodes_fitting
 
   search.describe(original, node, options)
 }
