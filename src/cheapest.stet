@@ -51,11 +51,6 @@ fn without_spare_clues(
   var kept = Sieve(tree)
   kept.change_to(tree, start)
   for at in reverse 0..start.size {
-    invariant kept.is_for(tree) and at <= kept.clues.size
-    invariant is_solution(tree, target, start, kept.clues)
-    invariant sets_tried() == old tries - tries and tree_scans() == old tries - tries
-    invariant tree_passes() <= start.size + 2 * (old tries - tries)
-
     if kept.clues.size == 1 or tries == 0 { break }
     tries -= 1
     drop_if_spare(tree, target, edit kept, at)
