@@ -2,8 +2,10 @@
 
 ## Open questions about the spec
 - **Are all votes equal?** Taken as no. A description's vote weighs as much as its least stable clue, so a lasting id beats a passing label. A tie is two or more nodes with the same, highest total.
-- **How many votes make a match?** Taken as any lead, since the descriptions are independent so that one survivor is enough. So if the node is deleted, and another comes to fit one of its descriptions, that one is matched. A match reports its share of the vote, for callers who want more.
+- **How many votes make a match?** Taken as any lead, since the descriptions are independent so that one survivor is enough. So if the node is deleted, and another comes to fit one of its descriptions, that one is matched. A match reports its share of the vote, for callers who want more. That's no help with position: delete the second of three like rows, and the third row's button is matched with all of the votes.
 - **Who works out sibling position?** The user rates it, and the tree counts it. The package can't tell that a named feature, such as `row=3`, is really a position.
+- **How short is "short"?** Taken as cheap, with no limit on the clues, and with names preferred to depth however many it takes. So a node just above the only minus in a sum of 2,000 terms gets 1,000 clues, where one about its depth would do. A limit would keep such addresses short and quick, but they'd rely on depth sooner.
+- **Should a description by position include a flimsy name?** Taken as yes, if it's the most stable one left, to guard against a wrong match. So a node with a position rated 100 and only a session id rated 1 is lost when that id changes. The alternative is to leave out a name that's less stable than the rest of the description.
 
 ## Rules that always hold
 1. Every description matches my node, and no other, in the tree that it was made from.

@@ -1,7 +1,7 @@
 # landmark
 Durable addresses for the nodes of any tree. `describe` writes a few short, independent descriptions of a node, from the features that are likeliest to last. `find` lets them vote on a later version of the tree, and answers with a match, an ambiguity or a loss. It's for test recorders, annotation tools and whatever else points into a tree that will be rebuilt tomorrow.
 
-Add it to a program with `stet add DIR tools/landmark`, where DIR is this folder.
+Add it to a program with `stet add DIR tools/landmark`, where DIR is this folder. Your first `stet prove` then takes two or three minutes, since it proves part of this package again.
 
 ```stet
 import json
@@ -46,9 +46,11 @@ A feature is `:named(name, value, stability)` or `:position(stability)`. Think o
 ## How it chooses
 A description is a list of clues that must all be true. A clue is about the node (`tag="button"`), any of its ancestors (`inside id="cart"`), or a particular one (`child of tag="li"`, `2 levels below a root`). Named features are used if they can single out the node, then depth, and only then sibling position.
 
-A clue costs more the less stable it is. The search takes the cheapest description that it can find, sets its features aside, and goes again. `Options { max_descriptions: 3, budget: 2_000 }` are the defaults. The budget counts the sets of clues that are tried. A quick first description is free, so a budget of 0 still gives an address.
+A clue costs more the less stable it is. The search takes the cheapest description that it can find, sets its features aside, and goes again. `Options { max_descriptions: 3, budget: 2_000 }` are the defaults. The budget counts the sets of clues that are tried. A first, rough description is free, so a budget of 0 still gives an address.
 
-In the vote, a description gives its weight, which is the stability of its weakest clue, to every node that it matches. Any lead wins. **So a match can be wrong,** as when your node is deleted and another takes its label. Where that would be costly, ask for a majority: `:found(winner) if winner.votes * 2 > winner.out_of`. In the simulated redesign in tests/durability.tests, 600 nodes fare like this:
+In the vote, a description gives its weight, which is the stability of its weakest clue, to every node that it matches. Any lead wins. **So a match can be wrong,** as when your node is deleted and another takes its label. Where that would be costly, ask for a majority: `:found(winner) if winner.votes * 2 > winner.out_of`. That doesn't help if the address relies on position, since the sibling that moves into your node's place can get every vote.
+
+In the simulated redesign in tests/durability.tests, 600 nodes fare like this:
 
 | | Right | Wrong | Ambiguous | Lost or refused |
 |-|-:|-:|-:|-:|
@@ -56,7 +58,9 @@ In the vote, a description gives its weight, which is the stability of its weake
 | The defaults | 492 | 16 | 22 | 70 |
 | The defaults, and a majority | 435 | 5 | 22 | 138 |
 
-`describe` takes a few milliseconds on a page of 5,000 nodes, a few tenths of a second on 100,000, and a few seconds on a million. A tree that's one long chain takes up to ten times as long. `find` takes about a tenth of a second on a million nodes.
+`describe` takes a few milliseconds on a page of 5,000 nodes, a few tenths of a second on 100,000, and a few seconds on a million. A tree of long chains takes up to ten times as long. `find` takes about a tenth of a second on a million nodes.
+
+The exception is a long chain of like nodes with an odd one in it, where a description by names can need a clue for each level. The time then grows with the square of the depth, whatever the budget: `describe` takes about a second at 2,000 levels, and 25 seconds at 10,000.
 
 ## What's proved
 These hold for every tree and budget. The claims are in proved.stet, and on the functions named below.
@@ -74,15 +78,16 @@ These hold for every tree and budget. The claims are in proved.stet, and on the 
 - Every node gets an address, and every address an answer: `describe` and `find` always end, and neither they nor `add` panic on a node that's in the tree. They can still run out of memory.
 
 **The budget** (`describe`, and `address_from` in src/search.stet). These count the calls that do the work, so a try that isn't charged for breaks the proof.
-- Past its first, quick description, the search tries no more sets of clues than the budget. It tests at most that many against the whole tree, plus one for each description.
+- Past its first, rough description, the search tries no more sets of clues than the budget. It tests at most that many against the whole tree, plus one for each description.
 - Each description is given half of the budget that's left, rounded up, to get cheaper with, and uses no more.
-- That limits tries, and not time, since a try takes longer in a larger tree.
+- That limits tries, and not time, since a try takes longer in a larger tree. Nothing limits how many clues a description has.
 
 **Only tested,** mostly against a plain model:
-- Each description is the cheapest that's left, if the budget allows, and an address is then short only if there's no further description.
+- If the budget allows, each description is the cheapest that's left, apart from the names that are added to one by depth or position. An address then has fewer descriptions than you asked for only if there are no more.
 - Depth is used only if names won't do, and a description by depth or position also has the most stable names.
 - The clues' ratings and costs, and so the weights. Two steps are proved, the rounding of an ancestor's rating and that a description weighs as much as its weakest clue, but not that the right ratings reach them.
 - The saved form is the same as in earlier versions, and damaged JSON is refused.
-- How well addresses survive a redesign. The times above are only measured.
+- How well addresses survive a redesign.
+- Chains of like nodes need only a few clues, and a description of 1,000 clues takes seconds at most. The other times above are only measured.
 
-**Checked at run time:** a node that you pass to `add` or `describe` has to be in that tree, or the call panics.
+**Checked at run time:** `add` and `describe` panic if the tree has no node of the number that you pass. They can't tell that a number came from another tree.
