@@ -1,0 +1,88 @@
+// Which names are added to a description by position or depth, as a guard against a wrong match.
+import json
+import landmark { Address, Feature, Match, Node, Stability, Tree }
+
+// A root and its two children, which have the same features.
+fn twins(root: [Feature], child: [Feature]) -> Tree {
+  var tree = Tree.new()
+  tree.add(none, root)
+  for _ in 0..2 { tree.add(0, child) }
+  tree
+}
+
+fn in_session(session: Str) -> Tree { twins([], [:named("session", session, 1), :position(100)]) }
+
+fn in_build(build: Str) -> Tree {
+  twins([:named("build", build, 5)], [:named("tag", "td", 90), :position(80)])
+}
+
+// The node's address in words, with each description's clues in alphabetical order.
+fn words(tree: Tree, node: Node) -> Text {
+  landmark.describe(tree, node).descriptions
+    .map(each => "{each.clues.map(clue => "{clue}").sorted().join(", ")} ({each.weight})")
+    .join(" | ")
+}
+
+test "a node isn't lost when its session changes" {
+  expect words(in_session("a"), 2) == "position 1 (100)"
+  expect landmark.find(in_session("b"), landmark.describe(in_session("a"), 2))
+    == :found(Match { node: 2, votes: 100, out_of: 100 })
+}
+
+test "a node isn't lost when an ancestor's build number changes" {
+  expect words(in_build("a"), 2) == `position 1, tag="td" (80)`
+  expect landmark.find(in_build("b"), landmark.describe(in_build("a"), 2))
+    == :found(Match { node: 2, votes: 80, out_of: 80 })
+}
+
+test "a node's own name is added if it's rated 50, but not 49" {
+  expect words(twins([], [:named("class", "x", 50)]), 2) == `class="x", position 1 (1)`
+  expect words(twins([], [:named("class", "x", 49)]), 2) == "position 1 (1)"
+}
+
+test "an ancestor's name is judged by its clue's rating" {
+  expect words(twins([:named("id", "list", 55)], [:position(80)]), 2)
+    == `inside id="list", position 1 (50)`
+  expect words(twins([:named("id", "list", 54)], [:position(80)]), 2) == "position 1 (80)"
+}
+
+test "an ancestor's name is added even if the node's own is left out" {
+  tree = twins([:named("id", "list", 100)], [:named("session", "a", 1), :position(80)])
+  expect words(tree, 2) == `inside id="list", position 1 (80)`
+}
+
+test "a flimsy name is used if it's needed to single out the node" {
+  var tree = Tree.new()
+  root = tree.add(none, [])
+  for class in ["a", "b"] {
+    list = tree.add(root, [:named("class", class, 10)])
+    for _ in 0..2 { tree.add(list, [:position(80)]) }
+  }
+
+  expect words(tree, 6) == `inside class="b", position 1 (9)`
+}
+
+fn three_divs(stability: Stability) -> Tree {
+  var tree = Tree.new()
+  for node in 0..3 {
+    tree.add(Node.of(node - 1), [:named("tag", "div", stability)])
+  }
+
+  tree
+}
+
+test "a description by depth is given only stable names too" {
+  expect words(three_divs(90), 1) == `child of a root, inside tag="div", tag="div" (1)`
+  expect words(three_divs(30), 1) == "child of a root (1)"
+}
+
+test "an address that was saved with a flimsy name still relies on it" {
+  saved = json.decode<Address>(
+    `{"descriptions":[{"clues":[{"place":{"up":0},"fact":{"position":1}},`
+      + `{"place":{"up":0},"fact":{"named":["session","a"]}}],"weight":1}]}`
+  )
+
+  expect "{saved}" == `position 1, session="a" (1)`
+  expect landmark.find(in_session("a"), saved) == :found(Match { node: 2, votes: 1, out_of: 1 })
+  expect landmark.find(in_session("b"), saved) == :lost
+}
