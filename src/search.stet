@@ -47,6 +47,18 @@ pub spec fn mentions(description: Description, fact: Fact) -> Bool {
   any clue in description.clues { clue.fact == fact }
 }
 
+// Whether each clue that the search didn't pick is at least as likely to last as to change.
+spec fn adds_nothing_flimsy(
+  description: Description,
+  picked: [RatedClue],
+  pool: [RatedClue],
+) -> Bool {
+  every clue in description.clues {
+    (any rated in picked { rated.clue == clue })
+      or any rated in pool { rated.clue == clue and rated.stability >= 50 }
+  }
+}
+
 pub fn describe(tree: Tree, target: Node, options: Options = Options {}) -> Address {
   require target < tree.size()
   claim every each in result.descriptions { singles_out(tree, target, each.clues) }
@@ -84,6 +96,11 @@ fn address_from(tree: Tree, target: Node, take start: Start, options: Options) -
     share == (options.budget - sets_tried()).ceil_div(2)
   }
 
+  claim every at, each in result.descriptions {
+    cheapest.improve.calls[at].result is some(picked)
+      and adds_nothing_flimsy(each, picked, start.pool)
+  }
+
   var pool = start.pool, solution = start.chosen
   var tries = options.budget, descriptions = List<Description>()
   loop {
@@ -103,6 +120,12 @@ fn address_from(tree: Tree, target: Node, take start: Start, options: Options) -
 
     invariant every each in descriptions {
       every rated in pool { not mentions(each, rated.clue.fact) }
+    }
+
+    invariant every rated in pool { (old start.pool).has(rated) }
+    invariant every at, each in descriptions {
+      cheapest.improve.calls[at].result is some(picked)
+        and adds_nothing_flimsy(each, picked, old start.pool)
     }
 
     // Half of the tries are held back, so that one hard description can't starve the rest.

@@ -51,6 +51,22 @@ test "an ancestor's name is added even if the node's own is left out" {
   expect words(tree, 2) == `inside id="list", position 1 (80)`
 }
 
+// Twins with one name on their root, and one of their own.
+fn rated(above: (Str, Stability), own: (Str, Stability), position: Stability) -> Tree {
+  twins([:named("id", above.0, above.1)], [:named("class", own.0, own.1), :position(position)])
+}
+
+test "a name that isn't needed loses its node only if it was expected to last" (
+  above: Stability,
+  own: Stability,
+  position: Stability,
+) {
+  address = landmark.describe(rated(("a", above), ("a", own), position), 2)
+  expect (landmark.find(rated(("b", above), ("a", own), position), address) is :lost)
+    == (above >= 55)
+  expect (landmark.find(rated(("a", above), ("b", own), position), address) is :lost) == (own >= 50)
+}
+
 test "a flimsy name is used if it's needed to single out the node" {
   var tree = Tree.new()
   root = tree.add(none, [])

@@ -199,10 +199,12 @@ fn choices(address: Address, take pool: List<Truth>) -> (List<Choice>, List<Trut
   (all, pool)
 }
 
-// The most stable names at a place, any of which may anchor a description.
+// The most stable names at a place, any of which may anchor a description unless it's likelier to
+// change than to last.
 fn anchors(pool: [Truth], place: Place) -> List<Truth> {
   names = pool.filter(truth => is_name(truth.clue) and truth.clue.place == place)
-  names.filter(truth => names.all(other => other.rating <= truth.rating))
+  best = names.filter(truth => names.all(other => other.rating <= truth.rating))
+  best.filter(truth => truth.rating >= 100 - truth.rating)
 }
 
 // What a description may have been before it was anchored.
