@@ -5,7 +5,6 @@
 - **How many votes make a match?** Taken as any lead, since the descriptions are independent so that one survivor is enough. So if the node is deleted, and another comes to fit one of its descriptions, that one is matched. A match reports its share of the vote, for callers who want more. That's no help with position: delete the second of three like rows, and the third row's button is matched with all of the votes.
 - **Who works out sibling position?** The user rates it, and the tree counts it. The package can't tell that a named feature, such as `row=3`, is really a position.
 - **How short is "short"?** Taken as cheap, with no limit on the clues, and with names preferred to depth however many it takes. So a node just above the only minus in a sum of 2,000 terms gets 1,000 clues, where one about its depth would do. A limit would keep such addresses short and quick, but they'd rely on depth sooner.
-- **Should a description by position include a flimsy name?** Taken as yes, if it's the most stable one left, to guard against a wrong match. So a node with a position rated 100 and only a session id rated 1 is lost when that id changes. The alternative is to leave out a name that's less stable than the rest of the description.
 
 ## Rules that always hold
 1. Every description matches my node, and no other, in the tree that it was made from.
@@ -15,12 +14,14 @@
 5. No two descriptions in an address rely on the same feature.
 6. Every node gets an address, however small the budget. Past its first description, the search keeps to the budget.
 7. An address that I save today reads back the same tomorrow.
+8. A name that's likelier to change than to last is never added to a description just as a guard.
 
 ## Other rules
 - A clue about any ancestor has 9/10 of its feature's stability, and one about the ancestor n levels up has 1/(n + 1) of it. Both round up. Depth is rated 1.
 - A clue of stability s costs 1 + 100 × (100 − s) / s, and a description costs the sum of its clues.
 - A node may have several features of one name. A feature is its name and its value, compared exactly. If it's listed twice, or several ancestors have it, its best rating counts.
-- A description that uses position or depth also names the node's most stable feature and an ancestor's, if there are any left, even where it would be unique without them.
+- A description that uses position or depth also names the node's most stable feature and an ancestor's, if there are any left, even where it would be unique without them. Each is added only if its own clue is rated 50 or more, so an ancestor's feature needs 55. The position's rating makes no difference.
+- A name that the search picks to single out the node is used whatever its rating. If the budget runs out, that may be one that the description could do without.
 - The budget counts the sets of clues that are tried: one for each clue that's added to a later description, one for each attempt to drop a clue, and one for each set that's considered as a cheaper one.
 - Making one description cheaper may use half of the budget that's left, rounded up.
 - An address may have fewer descriptions than were asked for, if the features or the budget run out. Position and depth are never used just to get more.

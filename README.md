@@ -44,7 +44,7 @@ demo/main.stet copies a program's own tree type into a `Tree`, and shows all thr
 A feature is `:named(name, value, stability)` or `:position(stability)`. Think of stability as the chance, in percent, that it's the same next time. The tree counts sibling positions itself, and rates them 1 unless you say otherwise. Don't pass a position as a named feature, or it won't be held back as a last resort.
 
 ## How it chooses
-A description is a list of clues that must all be true. A clue is about the node (`tag="button"`), any of its ancestors (`inside id="cart"`), or a particular one (`child of tag="li"`, `2 levels below a root`). Named features are used if they can single out the node, then depth, and only then sibling position.
+A description is a list of clues that must all be true. A clue is about the node (`tag="button"`), any of its ancestors (`inside id="cart"`), or a particular one (`child of tag="li"`, `2 levels below a root`). Named features are used if they can single out the node, then depth, and only then sibling position. A description by depth or position is also given the node's most stable name and an ancestor's, as a guard against a wrong match. Each is added only if its clue is rated 50 or more, which takes 55 for an ancestor's feature.
 
 A clue costs more the less stable it is. The search takes the cheapest description that it can find, sets its features aside, and goes again. `Options { max_descriptions: 3, budget: 2_000 }` are the defaults. The budget counts the sets of clues that are tried. A first, rough description is free, so a budget of 0 still gives an address.
 
@@ -71,6 +71,7 @@ These hold for every tree and budget. The claims are in proved.stet, and on the 
 - Each description matches its node and no other, in the tree that it was made from. In that tree, `find` gives the node back with all of the votes.
 - Sibling position is used only if no list of clues without it singles out the node. That means the positions that the tree counts, and not one that you pass as a named feature.
 - No two descriptions in an address mention the same feature.
+- No clue that's rated under 50 is added to those that the search picks (`address_from` in src/search.stet). That the search picks no more than it needs, and that clues get the right ratings, is only tested.
 - A tie for the most votes is reported as ambiguous, with exactly the nodes that tied.
 - A match has more votes than any other node. A node is lost exactly when no description matches anything.
 - A node that still fits all of its descriptions is the match, or one of the candidates.
@@ -84,7 +85,7 @@ These hold for every tree and budget. The claims are in proved.stet, and on the 
 
 **Only tested,** mostly against a plain model:
 - If the budget allows, each description is the cheapest that's left, apart from the names that are added to one by depth or position. An address then has fewer descriptions than you asked for only if there are no more.
-- Depth is used only if names won't do, and a description by depth or position also has the most stable names.
+- Depth is used only if names won't do, and a description by depth or position also has the most stable names, if they're rated 50 or more.
 - The clues' ratings and costs, and so the weights. Two steps are proved, the rounding of an ancestor's rating and that a description weighs as much as its weakest clue, but not that the right ratings reach them.
 - The saved form is the same as in earlier versions, and damaged JSON is refused.
 - How well addresses survive a redesign.

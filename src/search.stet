@@ -2,7 +2,7 @@
 import ./address { Address, Description }
 import ./budget { sets_tried, tree_scans }
 import ./cheapest
-import ./clue { Clue, Fact, Place, RatedClue }
+import ./clue { Clue, Fact, Place, RatedClue, Stability }
 import ./evidence { clues_about }
 import ./greedy { is_solution }
 import ./matching { fits, holds }
@@ -148,16 +148,22 @@ fn address_from(tree: Tree, target: Node, take start: Start, options: Options) -
   Address { descriptions }
 }
 
+// A name that's rated any lower is likelier to lose the node than to prevent a wrong match.
+const min_anchor_stability: Stability = 50
+
 // "Position 2" may be unique today only because no other list is that long. So a description that
 // relies on the tree's shape also says what the node is and what it's inside, where it can.
 fn anchored(chosen: [RatedClue], pool: [RatedClue]) -> List<RatedClue> {
   claim result.size >= chosen.size and every rated in chosen { result.has(rated) }
-  claim every rated in result { chosen.has(rated) or pool.has(rated) }
+  claim every rated in result {
+    chosen.has(rated) or (pool.has(rated) and rated.stability >= 50)
+  }
 
   var clues = copy chosen
   if chosen.all(rated => rated.clue.fact is :named(_, _)) { return clues }
   for place in [Place.up(0), Place.any_ancestor] {
     anchor = pool.first_where(rated => is_name_at(rated.clue, place)) else continue
+    if anchor.stability < min_anchor_stability { continue }
     if not chosen.any(
       rated => is_name_at(rated.clue, place) and rated.stability == anchor.stability
     ) {

@@ -1,4 +1,3 @@
-import ./clue { Place, Stability }
 import ./tree { Feature }
 
 fn named(place: Place, name: Str, value: Str) -> Clue { Clue { place, fact: :named(name, value) } }
