@@ -1,10 +1,7 @@
 # Notes
 
 ## Open questions about the spec
-- **Are all votes equal?** Taken as no. A description's vote weighs as much as its least stable clue, so a lasting id beats a passing label. A tie is two or more nodes with the same, highest total.
-- **How many votes make a match?** Taken as any lead, since the descriptions are independent so that one survivor is enough. So if the node is deleted, and another comes to fit one of its descriptions, that one is matched. A match reports its share of the vote, for callers who want more. That's no help with position: delete the second of three like rows, and the third row's button is matched with all of the votes.
-- **Who works out sibling position?** The user rates it, and the tree counts it. The package can't tell that a named feature, such as `row=3`, is really a position.
-- **How short is "short"?** Taken as cheap, with no limit on the clues, and with names preferred to depth however many it takes. So a node just above the only minus in a sum of 2,000 terms gets 1,000 clues, where one about its depth would do. A limit would keep such addresses short and quick, but they'd rely on depth sooner.
+None.
 
 ## Rules that always hold
 1. Every description matches my node, and no other, in the tree that it was made from.
@@ -17,6 +14,10 @@
 8. A name that's likelier to change than to last is never added to a description just as a guard.
 
 ## Other rules
+- A description's vote weighs as much as its weakest clue. A tie is two or more nodes with the same, highest total.
+- Any lead wins, however small its share of the vote.
+- The tree counts positions, and the user only rates them. One that's passed as a named feature, such as `row=3`, is just a name.
+- There's no limit on a description's clues. Names are preferred to depth, however many it takes.
 - A clue about any ancestor has 9/10 of its feature's stability, and one about the ancestor n levels up has 1/(n + 1) of it. Both round up. Depth is rated 1.
 - A clue of stability s costs 1 + 100 × (100 − s) / s, and a description costs the sum of its clues.
 - A node may have several features of one name. A feature is its name and its value, compared exactly. If it's listed twice, or several ancestors have it, its best rating counts.
