@@ -15,13 +15,20 @@ stet add "$package" tools/landmark
 # With no cache this takes under 10 seconds, so the limit leaves room for a slow or busy machine.
 stet prove --fresh --time-limit 60
 
-# One claim may be quick today, but it brings in all that its proof relies on, and that grows.
-report=$(stet prove --json)
-case $report in
-  *'"all_claims":[]'*) ;;
-  *)
-    stet prove -v
-    echo "An importer has to prove those. Is there a 'proved require' on a pub function?"
-    exit 1
-    ;;
-esac
+# A program that has any claim of its own also proves each `proved require` that it can reach. One
+# may be quick today, but it brings in all that its proof relies on, and that grows.
+cat >> src/main.stet << 'END'
+
+pub fn doubled(number: u8) -> Int {
+  claim result >= number
+
+  2 * Int(number)
+}
+END
+
+stet prove --time-limit 60 --json > "$scratch/report"
+grep -q '"file":"src/main.stet"' "$scratch/report"
+if grep -o '"file":"deps/[^"]*","line":[0-9]*,"function":"[^"]*"' "$scratch/report"; then
+  echo "An importer has to prove those claims of the package's."
+  exit 1
+fi
