@@ -12,6 +12,7 @@ None.
 6. Every node gets an address, however small the budget. Past its first description, the search keeps to the budget.
 7. An address that I save today reads back the same tomorrow.
 8. A name that's likelier to change than to last is never added to a description just as a guard.
+9. My first `stet prove` takes seconds, unless my own claims rely on the package's.
 
 ## Other rules
 - A description's vote weighs as much as its weakest clue. A tie is two or more nodes with the same, highest total.

@@ -1,7 +1,7 @@
 # landmark
 Durable addresses for the nodes of any tree. `describe` writes a few short, independent descriptions of a node, from the features that are likeliest to last. `find` lets them vote on a later version of the tree, and answers with a match, an ambiguity or a loss. It's for test recorders, annotation tools and whatever else points into a tree that will be rebuilt tomorrow.
 
-Add it to a program with `stet add DIR tools/landmark`, where DIR is this folder. Your first `stet prove` then takes two or three minutes, since it proves part of this package again.
+Add it to a program with `stet add DIR tools/landmark`, where DIR is this folder. On a machine with nothing cached, checking it takes about ten seconds, and your `stet prove` proves none of its claims again. The exception is a claim of your own that relies on what `describe` promises, which can take a minute the first time.
 
 ```stet
 import json
@@ -90,5 +90,6 @@ These hold for every tree and budget. The claims are in proved.stet, and on the 
 - The saved form is the same as in earlier versions, and damaged JSON is refused.
 - How well addresses survive a redesign.
 - Chains of like nodes need only a few clues, and a description of 1,000 clues takes seconds at most. The other times above are only measured.
+- A program made from the example above proves none of this package's claims, even if it has an unrelated one of its own, and its first `stet prove` is quick (test/importer.sh).
 
 **Checked at run time:** `add` and `describe` panic if the tree has no node of the number that you pass. They can't tell that a number came from another tree.

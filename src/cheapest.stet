@@ -25,8 +25,7 @@ pub fn improve(
   start: [RatedClue],
   edit tries: Size,
 ) -> List<RatedClue> {
-  proved require is_solution(tree, target, pool, start)
-  claim is_solution(tree, target, pool, result)
+  claim if is_solution(tree, target, pool, start) { is_solution(tree, target, pool, result) }
   claim sets_tried() == old tries - tries and tree_scans() <= old tries - tries
 
   trimmed = without_spare_clues(tree, target, start, edit tries)
@@ -39,8 +38,7 @@ fn without_spare_clues(
   start: [RatedClue],
   edit tries: Size,
 ) -> List<RatedClue> {
-  proved require is_solution(tree, target, start, start)
-  claim is_solution(tree, target, start, result)
+  claim if is_solution(tree, target, start, start) { is_solution(tree, target, start, result) }
   claim sets_tried() == old tries - tries and tree_scans() <= old tries - tries
 
   // Once each clue has been looked up, a try costs the same however many there are.
@@ -49,25 +47,27 @@ fn without_spare_clues(
   if tries == 0 or start.size == 1 { return start }
 
   var kept = Sieve(tree)
-  kept.change_to(tree, start)
+  kept.change_to(start)
   for at in reverse 0..start.size {
     if kept.clues.size == 1 or tries == 0 { break }
     tries -= 1
-    drop_if_spare(tree, target, edit kept, at)
+    drop_if_spare(target, edit kept, at)
   }
 
   kept.clues
 }
 
-fn drop_if_spare(tree: Tree, target: Node, edit kept: Sieve, at: Size) {
-  proved require kept.is_for(tree) and at < kept.clues.size and kept.clues.size > 1
-  proved require not has_rival(tree, target, kept.clues)
-  claim kept.is_for(tree) and is_solution(tree, target, old kept.clues, kept.clues)
+fn drop_if_spare(target: Node, edit kept: Sieve, at: Size) {
+  require at < kept.clues.size and kept.clues.size > 1
+  claim if not has_rival(kept.tree, target, old kept.clues) {
+    is_solution(kept.tree, target, old kept.clues, kept.clues)
+  }
+
   claim kept.clues.size >= (old kept.clues).size - 1
   claim tree_scans() == 1 and tree_passes() <= 2
 
-  rated = kept.remove(tree, at)
-  if kept.find_rival(tree, target) is not none { kept.insert(tree, at, rated) }
+  rated = kept.remove(at)
+  if kept.find_rival(target) is not none { kept.insert(at, rated) }
 }
 
 // `ruled_out_by` has a flag for each clue in the pool, and `cheapest` is the first that's set.
@@ -92,7 +92,6 @@ fn cheaper_than(
   limit: Int,
   edit tries: Size,
 ) -> List<RatedClue>? {
-  proved require not has_rival(tree, target, pool)
   claim never panics
   claim if result is some(chosen) { is_solution(tree, target, pool, chosen) }
   claim sets_tried() == old tries - tries and tree_scans() <= old tries - tries
@@ -102,7 +101,7 @@ fn cheaper_than(
   queue.push(Candidate { picks: [], rival_at: none, cost: 0 }, comes_before)
   while tries > 0 and queue.pop(comes_before) is some(candidate) and candidate.cost < limit {
     decreases tries
-    invariant sieve.is_for(tree) and have_flags(pool, rivals)
+    invariant have_flags(pool, rivals)
     invariant every queued in queue.items() { is_in_range(pool, rivals, queued) }
     invariant sets_tried() == old tries - tries and tree_scans() <= old tries - tries
 
@@ -114,10 +113,9 @@ fn cheaper_than(
 
     rival_at = hardest_rival(rivals, candidate.picks) else {
       chosen = picked(pool, candidate.picks)
-      sieve.change_to(tree, chosen)
-      node = sieve.find_rival(tree, target)
-        else return if chosen.is_empty() { none } else { chosen }
-      rivals.push(rival_of(tree, pool, node))
+      sieve.change_to(chosen)
+      node = sieve.find_rival(target) else return if chosen.is_empty() { none } else { chosen }
+      rivals.push(try rival_of(tree, pool, node))
       rivals.size - 1
     }
 
@@ -140,9 +138,11 @@ fn extended(pool: [RatedClue], earlier: [Size], pick: Size, rival_at: Size) -> C
 
 // Swaps a candidate's last pick for the next clue that rules out the same rival.
 fn next_alternative(pool: [RatedClue], rivals: [Rival], candidate: Candidate) -> Candidate? {
-  proved require have_flags(pool, rivals) and is_in_range(pool, rivals, candidate)
-  claim never panics
-  claim if result is some(next) { is_in_range(pool, rivals, next) }
+  claim if have_flags(pool, rivals)
+      and is_in_range(pool, rivals, candidate)
+      and result is some(next) {
+    is_in_range(pool, rivals, next)
+  }
 
   rival_at = try candidate.rival_at
   last = candidate.picks.size - 1
@@ -166,14 +166,15 @@ fn hardest_rival(rivals: [Rival], picks: [Size]) -> Size? {
   hardest
 }
 
-fn rival_of(tree: Tree, pool: [RatedClue], node: Node) -> Rival {
-  proved require node < tree.size() and any rated in pool { not holds(tree, node, rated.clue) }
+// Returns none if no clue in the pool rules out the node, so that no set of them is a solution.
+fn rival_of(tree: Tree, pool: [RatedClue], node: Node) -> Rival? {
+  require node < tree.size()
   claim never panics
-  claim result.cheapest < result.ruled_out_by.size == pool.size
+  claim (result is none) == every rated in pool { holds(tree, node, rated.clue) }
+  claim if result is some(rival) { rival.cheapest < rival.ruled_out_by.size == pool.size }
 
   shared = clues_about(tree, node)
   ruled_out_by = pool.map(rated => not shared.has(rated.clue))
-  cheapest =
-    ruled_out_by.find(true) else panic("the pool has a solution, so it rules out every rival")
+  cheapest = try ruled_out_by.find(true)
   Rival { ruled_out_by, cheapest }
 }

@@ -39,9 +39,9 @@ pub fn solve(
   if max_clues == 0 { return none }
 
   var chosen = Sieve(tree), unused = copy pool
-  while chosen.find_rival(tree, target) is some(rival) {
+  while chosen.find_rival(target) is some(rival) {
     decreases unused.size
-    invariant chosen.is_for(tree) and chosen.clues.size + unused.size == pool.size
+    invariant chosen.clues.size + unused.size == pool.size
     invariant every rated: RatedClue {
       pool.has(rated) == (chosen.clues.has(rated) or unused.has(rated))
     }
@@ -51,7 +51,7 @@ pub fn solve(
     invariant tree_passes() == chosen.clues.size
 
     if chosen.clues.size == max_clues { return none }
-    chosen.push(tree, try take_clue(edit unused, shared: clues_about(tree, rival)))
+    chosen.push(try take_clue(edit unused, shared: clues_about(tree, rival)))
   }
 
   // The only node in a tree has no rivals, but may have some in the next version.

@@ -26,6 +26,10 @@ pub spec fn uses_position(clues: [Clue]) -> Bool {
   any clue in clues { clue.fact is :position(_) }
 }
 
+spec fn has_position(pool: [RatedClue]) -> Bool {
+  any rated in pool { rated.clue.fact is :position(_) }
+}
+
 // Whether all that can be said of the target, apart from positions, is true of another node too.
 pub spec fn has_twin(tree: Tree, target: Node) -> Bool {
   any twin in 0..tree.size() {
@@ -69,20 +73,14 @@ pub fn describe(tree: Tree, target: Node, options: Options = Options {}) -> Addr
   claim are_independent(result.descriptions)
   claim result.descriptions.size <= min(options.max_descriptions, options.budget + 1)
 
-  address_from(tree, target, first_solution(tree, target), options)
+  address_from(first_solution(tree, target), options)
 }
 
 // Makes the first solution cheaper and looks for more, which is the work that the budget pays for.
-fn address_from(tree: Tree, target: Node, take start: Start, options: Options) -> Address {
-  proved require is_solution(tree, target, start.pool, start.chosen)
-  proved require every rated in start.pool { holds(tree, target, rated.clue) }
-  proved require every rated in start.pool {
-    if rated.clue.fact is :position(_) { has_twin(tree, target) }
-  }
-
-  claim every each in result.descriptions { singles_out(tree, target, each.clues) }
+fn address_from(take start: Start, options: Options) -> Address {
+  claim every each in result.descriptions { singles_out(start.tree, start.target, each.clues) }
   claim every each in result.descriptions {
-    if uses_position(each.clues) { has_twin(tree, target) }
+    if uses_position(each.clues) { has_position(start.pool) }
   }
 
   claim are_independent(result.descriptions)
@@ -101,6 +99,8 @@ fn address_from(tree: Tree, target: Node, take start: Start, options: Options) -
       and adds_nothing_flimsy(each, picked, start.pool)
   }
 
+  tree = start.tree
+  target = start.target
   var pool = start.pool, solution = start.chosen
   var tries = options.budget, descriptions = List<Description>()
   loop {
@@ -110,12 +110,8 @@ fn address_from(tree: Tree, target: Node, take start: Start, options: Options) -
     invariant cheapest.improve.calls.size == descriptions.size
     invariant tree_scans() + tries <= options.budget + descriptions.size
     invariant every rated in pool { holds(tree, target, rated.clue) }
-    invariant every rated in pool {
-      if rated.clue.fact is :position(_) { has_twin(tree, target) }
-    }
-
     invariant every each in descriptions {
-      if uses_position(each.clues) { has_twin(tree, target) }
+      if uses_position(each.clues) { has_position(old start.pool) }
     }
 
     invariant every each in descriptions {
@@ -198,17 +194,17 @@ table allows(vocabulary: Vocabulary, fact: Fact) -> Bool {
   _          | _            => false
 }
 
-data Start { pool: List<RatedClue>, chosen: List<RatedClue> }
+// The clues that may be used for a target, and some of them that single it out.
+type Start { tree: read Tree, target: Node, pool: List<RatedClue>, chosen: List<RatedClue> }
+  claim is_solution(@tree, @target, @pool, @chosen)
+  claim every rated in @pool { holds(@tree, @target, rated.clue) }
 
 // Finds the smallest vocabulary that can single out the target, and one way that it does.
 fn first_solution(tree: Tree, target: Node) -> Start {
   require target < tree.size()
-  claim is_solution(tree, target, result.pool, result.chosen)
+  claim identical(result.tree, tree) and result.target == target
   claim greedy.solve.calls.size <= 3
-  claim every rated in result.pool { holds(tree, target, rated.clue) }
-  claim every rated in result.pool {
-    if rated.clue.fact is :position(_) { has_twin(tree, target) }
-  }
+  claim if has_position(result.pool) { has_twin(tree, target) }
 
   solve_with(tree, target, :names)
     else solve_with(tree, target, :depth)
@@ -230,7 +226,7 @@ fn solve_with(tree: Tree, target: Node, vocabulary: Vocabulary) -> Start? {
   }
 
   chosen = try greedy.solve(tree, target, pool)
-  Start { pool, chosen }
+  Start { tree, target, pool, chosen }
 }
 
 // Returns the clues that the search may choose from, most stable first.

@@ -130,7 +130,7 @@ test "making a description cheaper uses half of the budget, rounded up" {
   tree = lettered([90; 8], ["abcdefg"])
   pool = pool_of(tree, 0, :names)
   budget = each(1..=16)
-  address = address_from(tree, 0, Start { pool, chosen: pool }, Options { budget })
+  address = address_from(Start { tree, target: 0, pool, chosen: pool }, Options { budget })
   expect address.descriptions[0].clues.size == 9 - (budget + 1) / 2
 }
 

@@ -14,28 +14,29 @@ pub spec fn has_rival(tree: Tree, target: Node, clues: [RatedClue]) -> Bool {
   any node in 0..tree.size() { is_rival(tree, target, clues, node) }
 }
 
-pub type Sieve { pub readonly clues: List<RatedClue>, misses: List<Int> }
-
-// `misses` says for each node of the tree how many of the clues aren't true of it.
-pub spec fn Sieve.is_for(self, tree: Tree) -> Bool {
-  @misses.size == tree.size() and every node in 0..tree.size() {
-    @misses[node] == @clues.count(rated => not holds(tree, node, rated.clue))
-  }
+pub type Sieve {
+  pub readonly tree: read Tree,
+  pub readonly clues: List<RatedClue>,
+  misses: List<Int>,
 }
+  // `misses` says for each node of the tree how many of the clues aren't true of it.
+  claim @misses.size == @tree.size() and every node in 0..@tree.size() {
+    @misses[node] == @clues.count(rated => not holds(@tree, node, rated.clue))
+  }
 
 pub fn Sieve.new(tree: Tree) -> Sieve {
-  claim result.is_for(tree) and result.clues.is_empty()
+  claim identical(result.tree, tree) and result.clues.is_empty()
 
-  Sieve { clues: [], misses: List.filled(tree.size(), 0) }
+  Sieve { tree, clues: [], misses: List.filled(tree.size(), 0) }
 }
 
-pub fn Sieve.insert(edit self, tree: Tree, at: Size, take rated: RatedClue) {
-  proved require @is_for(tree) and at <= @clues.size
-  claim @is_for(tree) and @clues == (old @clues)[..at] + [rated] + (old @clues)[at..]
+pub fn Sieve.insert(edit self, at: Size, take rated: RatedClue) {
+  require at <= @clues.size
+  claim @clues == (old @clues)[..at] + [rated] + (old @clues)[at..]
   claim tree_passes() == 1
   claim never panics
 
-  is_true = clue_flags(tree, rated.clue)
+  is_true = clue_flags(@tree, rated.clue)
   for node, edit count in @misses {
     count += if is_true[node] { 0 } else { 1 }
   }
@@ -43,23 +44,22 @@ pub fn Sieve.insert(edit self, tree: Tree, at: Size, take rated: RatedClue) {
   @clues.insert(at, rated)
 }
 
-pub fn Sieve.push(edit self, tree: Tree, take rated: RatedClue) {
-  proved require @is_for(tree)
-  claim @is_for(tree) and @clues == old @clues + [rated]
+pub fn Sieve.push(edit self, take rated: RatedClue) {
+  claim @clues == old @clues + [rated]
   claim tree_passes() == 1
 
-  @insert(tree, @clues.size, rated)
+  @insert(@clues.size, rated)
 }
 
-pub fn Sieve.remove(edit self, tree: Tree, at: Size) -> ignorable RatedClue {
-  proved require @is_for(tree) and at < @clues.size
-  claim @is_for(tree) and @clues == (old @clues)[..at] + (old @clues)[at + 1..]
+pub fn Sieve.remove(edit self, at: Size) -> ignorable RatedClue {
+  require at < @clues.size
+  claim @clues == (old @clues)[..at] + (old @clues)[at + 1..]
   claim result == (old @clues)[at]
   claim tree_passes() == 1
   claim never panics
 
   rated = @clues.remove(at)
-  is_true = clue_flags(tree, rated.clue)
+  is_true = clue_flags(@tree, rated.clue)
   for node, edit count in @misses {
     count -= if is_true[node] { 0 } else { 1 }
   }
@@ -68,29 +68,31 @@ pub fn Sieve.remove(edit self, tree: Tree, at: Size) -> ignorable RatedClue {
 }
 
 // Keeps the clues that both lists start with, unless it's quicker to start again.
-pub fn Sieve.change_to(edit self, tree: Tree, clues: [RatedClue]) {
-  proved require @is_for(tree)
-  claim @is_for(tree) and @clues == clues
+pub fn Sieve.change_to(edit self, clues: [RatedClue]) {
+  claim @clues == clues
   claim tree_passes() <= clues.size
   claim never panics
 
   var same = 0
   while same < min(clues.size, @clues.size) and clues[same] == @clues[same] { same += 1 }
-  if same < @clues.size - same { self = Sieve(tree) }
-  while @clues.size > same { @remove(tree, @clues.size - 1) }
-  for rated in clues[@clues.size..] { @push(tree, rated) }
+  if same < @clues.size - same {
+    @clues.clear()
+    @misses = List.filled(@tree.size(), 0)
+  }
+
+  while @clues.size > same { @remove(@clues.size - 1) }
+  for rated in clues[@clues.size..] { @push(rated) }
 }
 
-pub fn Sieve.find_rival(self, tree: Tree, target: Node) -> Node? {
-  proved require @is_for(tree)
+pub fn Sieve.find_rival(self, target: Node) -> Node? {
   claim if result is some(rival) {
-    rival < tree.size() and is_rival(tree, target, @clues, rival)
+    rival < @tree.size() and is_rival(@tree, target, @clues, rival)
   } else {
-    not has_rival(tree, target, @clues)
+    not has_rival(@tree, target, @clues)
   }
 
   var rivals = List<Node>()
-  for node in 0..tree.size() {
+  for node in 0..@tree.size() {
     if @misses[node] == 0 and node != target { rivals.push(node) }
   }
 
@@ -102,7 +104,7 @@ pub fn Sieve.find_rival(self, tree: Tree, target: Node) -> Node? {
 
 // A number that looks random but is the same on every run, by Fibonacci hashing.
 fn scattered_below(limit: Size) -> Size {
-  proved require limit > 0
+  require limit > 0
   claim result < limit
 
   Int((u64(limit) *% 0x9e37_79b9_7f4a_7c15) >> 32) % limit

@@ -24,21 +24,21 @@ test "however its clues come and go, a sieve agrees with testing them afresh" (s
   for _ in 0..20 {
     at = rng.below(clues.size + 1)
     match rng.below(3) {
-      0 if at < clues.size => expect sieve.remove(tree, at) == clues.remove(at)
+      0 if at < clues.size => expect sieve.remove(at) == clues.remove(at)
       1 => {
         clues.insert(at, random_clue(edit rng))
-        sieve.insert(tree, at, clues[at])
+        sieve.insert(at, clues[at])
       }
       else => {
         clues = clues[..at] + List.filled_by(rng.below(3), _ => random_clue(edit rng))
-        sieve.change_to(tree, clues)
+        sieve.change_to(clues)
       }
     }
 
     expect sieve.clues == clues
     for target in 0..tree.size() {
       rivals = nodes_fitting(tree, clues.map(rated => rated.clue)).filter(node => node != target)
-      found = sieve.find_rival(tree, target)
+      found = sieve.find_rival(target)
       expect if found is some(rival) { rivals.has(rival) } else { rivals.is_empty() }
     }
   }
