@@ -1,7 +1,7 @@
 # landmark
 Durable addresses for the nodes of any tree. `describe` writes a few short, independent descriptions of a node, from the features that are likeliest to last. `find` lets them vote on a later version of the tree, and answers with a match, an ambiguity or a loss. It's for test recorders, annotation tools and whatever else points into a tree that will be rebuilt tomorrow.
 
-Add it to a program with `stet add DIR tools/landmark`, where DIR is this folder. On a machine with nothing cached, checking it takes about ten seconds, and your `stet prove` proves none of its claims again. The exception is a claim of your own that relies on what `describe` promises, which can take a minute the first time.
+Add it to a program with `stet add DIR tools/landmark`, where DIR is this folder. On a machine with nothing cached, checking it takes about ten seconds, and your `stet prove` proves none of its claims again. The exception is a claim of your own that relies on one of them, which can take a minute the first time.
 
 ```stet
 import json
