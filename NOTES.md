@@ -5,20 +5,27 @@ None.
 
 ## Rules that always hold
 1. Every description matches my node, and no other, in the tree that it was made from.
-2. Sibling position is used only if nothing else can tell my node from some other.
+2. Sibling position is used only if no other clue that the reach allows can tell my node from some other.
 3. A tied vote is reported as ambiguous, with every node that tied.
 4. A match has more votes than any other node, and my node is lost only if no description matches anything.
-5. No two descriptions in an address rely on the same feature.
+5. No two descriptions in an address rely on the same feature. A group clue relies on both of its features.
 6. Every node gets an address, however small the budget. Past its first description, the search keeps to the budget.
 7. An address that I save today reads back the same tomorrow.
 8. A name that's likelier to change than to last is never added to a description just as a guard.
 9. My first `stet prove` takes seconds, unless my own claims rely on the package's.
+10. Reordering siblings, anywhere in a tree, never changes which nodes fit a description that has no position in it.
+11. The reach limits which clues are chosen, and never what a clue means, in the first tree or in a later one.
 
 ## Other rules
 - A description's vote weighs as much as its weakest clue. A tie is two or more nodes with the same, highest total.
 - Any lead wins, however small its share of the vote.
 - The tree counts positions, and the user only rates them. One that's passed as a named feature, such as `row=3`, is just a name.
 - There's no limit on a description's clues. Names are preferred to depth, however many it takes.
+- `contains` is true of a node if some node below it, at any depth, has the feature. No node is below itself.
+- A group clue is about the node's nearest ancestor that has its first feature. It's true if some node below that group, even the node itself, has the second. It's false if there's no group.
+- Those two clues are about named features only, and count as names. They're never added as guards, and don't call for any.
+- `contains` is chosen only if at most `reach` nodes are below the node, and a group clue only if at most that many are below the group. With a reach of 0, neither is.
+- `contains` has 9/10 of the best rating that its feature has below the node. A group clue has 9/10 of the group's own rating or of the best one below the group, whichever is lower. Both round up.
 - A clue about any ancestor has 9/10 of its feature's stability, and one about the ancestor n levels up has 1/(n + 1) of it. Both round up. Depth is rated 1.
 - A clue of stability s costs 1 + 100 × (100 − s) / s, and a description costs the sum of its clues.
 - A node may have several features of one name. A feature is its name and its value, compared exactly. If it's listed twice, or several ancestors have it, its best rating counts.
