@@ -1,3 +1,5 @@
+import ./clue { Fact }
+
 fn sample() -> Address {
   by_name: List<Clue> = [
     Clue { place: :up(0), fact: :named("text", "Say \"hi\"") },
@@ -43,5 +45,33 @@ test "a damaged address is refused" {
     saved.replace("any_ancestor", "nearby"),
   )
 
+  expect json.decode<Address>(damaged) fails json.Error { .. }
+}
+
+fn nearby_sample() -> Address {
+  milk = Fact.named("text", "Milk")
+  clues: List<Clue> = [
+    Clue { place: :below, fact: milk },
+    Clue { place: :in_group("tag", "tr"), fact: milk },
+  ]
+
+  Address { descriptions: [Description { clues, weight: 63 }] }
+}
+
+const nearby_saved: Text = `{"descriptions":[`
+  + `{"clues":[{"place":"below","fact":{"named":["text","Milk"]}},`
+  + `{"place":{"in_group":["tag","tr"]},"fact":{"named":["text","Milk"]}}],"weight":63}]}`
+
+test "clues that look down the tree print as words, and are saved like any other" {
+  expect "{nearby_sample()}"
+    == `contains text="Milk", in the tag="tr" that contains text="Milk" (63)`
+  expect json.encode(nearby_sample()) == nearby_saved
+  expect json.decode<Address>(nearby_saved) == nearby_sample()
+}
+
+test "a clue that looks down the tree for a position or a root is refused" {
+  place = each(`"below"`, `{"in_group":["tag","tr"]}`)
+  fact = each(`{"position":1}`, `"root"`)
+  damaged = `{"descriptions":[{"clues":[{"place":` + place + `,"fact":` + fact + `}],"weight":1}]}`
   expect json.decode<Address>(damaged) fails json.Error { .. }
 }

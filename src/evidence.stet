@@ -3,16 +3,19 @@ import ./clue { Clue, Place, Stability }
 import ./matching { holds, is_inside }
 import ./tree { Node, RatedFact, Tree }
 
-// Returns every clue that's true of the node, nearest first, with its stability.
+// Returns every true clue about the node itself or its ancestors, nearest first, with its
+// stability.
 pub fn clues_about(tree: Tree, node: Node) -> Map<Clue, Stability> {
   require node < tree.size()
-  claim every clue: Clue { result.has(clue) == holds(tree, node, clue) }
+  claim every clue: Clue {
+    result.has(clue) == (clue.place is :up(_) | :any_ancestor and holds(tree, node, clue))
+  }
 
   var clues = clues_by_level(tree, node), at = node
   while tree.parent(at) is some(parent) {
     decreases at
     invariant every clue: Clue {
-      holds(tree, node, clue)
+      (clue.place is :up(_) | :any_ancestor and holds(tree, node, clue))
         == (clues.has(clue) or (clue.place is :any_ancestor and is_inside(tree, at, clue.fact)))
     }
 
@@ -48,6 +51,7 @@ fn clues_by_level(tree: Tree, node: Node) -> Map<Clue, Stability> {
 }
 
 fn add_clues(edit clues: Map<Clue, Stability>, place: Place, facts: [RatedFact]) {
+  require place is :up(_) | :any_ancestor
   claim every clue: Clue {
     clues.has(clue)
       == ((old clues).has(clue)
@@ -68,11 +72,11 @@ fn stability_at(place: Place, stability: Stability) -> Stability {
   // It's 1/(levels + 1) or 9/10 of the feature's, rounded up.
   claim match place {
     :up(levels) => (result - 1) * (levels + 1) < stability <= result * (levels + 1)
-    :any_ancestor => (result - 1) * 10 < stability * 9 <= result * 10
+    :any_ancestor | :below | :in_group(_, _) => (result - 1) * 10 < stability * 9 <= result * 10
   }
 
   match place {
     :up(levels) => stability.ceil_div(levels + 1)
-    :any_ancestor => (stability * 9).ceil_div(10)
+    :any_ancestor | :below | :in_group(_, _) => (stability * 9).ceil_div(10)
   }
 }

@@ -10,6 +10,9 @@ pub spec fn holds(tree: Tree, node: Int, clue: Clue) -> Bool {
   match clue.place {
     :up(levels) => tree.above(node, levels) is some(ancestor) and tree.has(ancestor, clue.fact)
     :any_ancestor => is_inside(tree, node, clue.fact)
+    :below => contains(tree, node, clue.fact)
+    :in_group(name, value) =>
+      group_of(tree, node, :named(name, value)) is some(group) and contains(tree, group, clue.fact)
   }
 }
 
@@ -19,6 +22,29 @@ pub spec fn is_inside(tree: Tree, node: Int, fact: Fact) -> Bool {
   if not 0 <= node < tree.size() { return false }
   parent = tree.parent(node) else return false
   tree.has(parent, fact) or is_inside(tree, parent, fact)
+}
+
+pub spec fn is_below(tree: Tree, node: Int, ancestor: Int) -> Bool {
+  decreases max(node, 0)
+  claim if result { 0 <= ancestor < node < tree.size() }
+
+  if not 0 <= node < tree.size() { return false }
+  parent = tree.parent(node) else return false
+  parent == ancestor or is_below(tree, parent, ancestor)
+}
+
+pub spec fn contains(tree: Tree, node: Int, fact: Fact) -> Bool {
+  any holder in 0..tree.size() { is_below(tree, holder, node) and tree.has(holder, fact) }
+}
+
+// The node's nearest ancestor that has the fact.
+pub spec fn group_of(tree: Tree, node: Int, fact: Fact) -> Node? {
+  decreases max(node, 0)
+  claim if result is some(group) { is_below(tree, node, group) and tree.has(group, fact) }
+
+  if not 0 <= node < tree.size() { return none }
+  parent = try tree.parent(node)
+  if tree.has(parent, fact) { parent } else { group_of(tree, parent, fact) }
 }
 
 // Returns the nodes that fit all of the clues, in order.
@@ -47,9 +73,9 @@ fn narrowed(tree: Tree, nodes: [Node], clue: Clue) -> List<Node> {
       has_fact = tree.flags(clue.fact)
       nodes.filter(node => tree.ancestor(node, levels) is some(ancestor) and has_fact[ancestor])
     }
-    :any_ancestor => {
-      inside = inside_flags(tree, clue.fact)
-      nodes.filter(node => inside[node])
+    :any_ancestor | :below | :in_group(_, _) => {
+      is_true = clue_flags(tree, clue)
+      nodes.filter(node => is_true[node])
     }
   }
 }
@@ -68,6 +94,8 @@ pub fn clue_flags(tree: Tree, clue: Clue) -> List<Bool> {
       })
     }
     :any_ancestor => inside_flags(tree, clue.fact)
+    :below => contains_flags(tree, clue.fact)
+    :in_group(name, value) => group_flags(tree, :named(name, value), clue.fact)
   }
 }
 
@@ -82,6 +110,45 @@ fn inside_flags(tree: Tree, fact: Fact) -> List<Bool> {
     invariant flags.size == node
 
     flags.push(tree.parent(node) is some(parent) and (flags[parent] or has_fact[parent]))
+  }
+
+  flags
+}
+
+// Says for each node whether one below it has the fact. Children come after their parents, so one
+// pass from the end will do.
+fn contains_flags(tree: Tree, fact: Fact) -> List<Bool> {
+  claim result.size == tree.size()
+  claim every node, flag in result { flag == contains(tree, node, fact) }
+
+  has_fact = tree.flags(fact)
+  var flags = List.filled(tree.size(), false)
+  for node in reverse 0..tree.size() {
+    if (has_fact[node] or flags[node]) and tree.parent(node) is some(parent) {
+      flags[parent] = true
+    }
+  }
+
+  flags
+}
+
+// Says for each node whether it has a group with the first fact, which contains the second.
+fn group_flags(tree: Tree, group_fact: Fact, fact: Fact) -> List<Bool> {
+  claim result.size == tree.size()
+  claim every node, flag in result {
+    flag == (group_of(tree, node, group_fact) is some(group) and contains(tree, group, fact))
+  }
+
+  is_group = tree.flags(group_fact)
+  has_below = contains_flags(tree, fact)
+  var flags = List<Bool>()
+  for node in 0..tree.size() {
+    invariant flags.size == node
+
+    flags.push(
+      tree.parent(node) is some(parent)
+        and if is_group[parent] { has_below[parent] } else { flags[parent] }
+    )
   }
 
   flags

@@ -54,3 +54,28 @@ test "a feature is its name and its value, compared exactly" {
 
   expect nodes_fitting(tree, [kind_at(:up(0), "a")]) == [0]
 }
+
+test "a node contains what's below it at any depth, but not what it has itself" {
+  expect nodes_fitting(sample(), [kind_at(:below, "button")]) == [0, 1, 3]
+  expect nodes_fitting(sample(), [kind_at(:below, "row")]) == [0, 1]
+  expect nodes_fitting(sample(), [kind_at(:below, each("page", "menu"))]).is_empty()
+}
+
+fn in_group(group: Str, kind: Str) -> Clue { kind_at(:in_group("kind", group), kind) }
+
+test "a group clue is true of all that's below the group, even the node that has the feature" {
+  expect nodes_fitting(sample(), [in_group("form", "row")]) == [2, 3, 4]
+  expect nodes_fitting(sample(), [in_group("row", "button")]) == [4]
+}
+
+test "a group clue is false without a group, and a group doesn't contain itself" {
+  expect nodes_fitting(sample(), [in_group(each("menu", "button"), "button")]).is_empty()
+  expect nodes_fitting(sample(), [in_group("row", "row")]).is_empty()
+}
+
+test "only the nearest ancestor that has the feature is the group" {
+  var tree = sample()
+  inner_form = tree.add(1, [:named("kind", "form", 90)])
+  tree.add(inner_form, [:named("kind", "button", 90)])
+  expect nodes_fitting(tree, [in_group("form", "row")]) == [2, 3, 4, inner_form]
+}

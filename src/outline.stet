@@ -25,6 +25,9 @@ pub spec fn Outline.is_true(self, node: Int, clue: Clue) -> Bool {
   match clue.place {
     :up(levels) => @is_below(node, levels, clue.fact)
     :any_ancestor => @is_within(node, clue.fact)
+    :below => @contains(node, clue.fact)
+    :in_group(name, value) =>
+      @group_of(node, :named(name, value)) is some(group) and @contains(group, clue.fact)
   }
 }
 
@@ -41,6 +44,24 @@ spec fn Outline.is_within(self, node: Int, fact: Fact) -> Bool {
 
   parent = @items.get(node)?.parent else return false
   @has(parent, fact) or @is_within(parent, fact)
+}
+
+spec fn Outline.descends(self, node: Int, ancestor: Int) -> Bool {
+  decreases max(node, 0)
+
+  parent = @items.get(node)?.parent else return false
+  parent == ancestor or @descends(parent, ancestor)
+}
+
+spec fn Outline.contains(self, node: Int, fact: Fact) -> Bool {
+  any holder in 0..@items.size { @descends(holder, node) and @has(holder, fact) }
+}
+
+spec fn Outline.group_of(self, node: Int, fact: Fact) -> Node? {
+  decreases max(node, 0)
+
+  parent = try @items.get(node)?.parent
+  if @has(parent, fact) { parent } else { @group_of(parent, fact) }
 }
 
 spec fn Outline.has(self, node: Int, fact: Fact) -> Bool {
@@ -129,7 +150,8 @@ proof fn clue_agrees(outline: Outline, tree: Tree, node: Node, clue: Clue) {
     match clue.place {
       :up(0) => {}
       :up(levels) => clue_agrees(outline, tree, parent, Clue { ..clue, place: :up(levels - 1) })
-      :any_ancestor => clue_agrees(outline, tree, parent, clue)
+      :any_ancestor | :in_group(_, _) => clue_agrees(outline, tree, parent, clue)
+      :below => {}
     }
   }
 }

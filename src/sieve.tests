@@ -3,7 +3,13 @@ import ./clue { Clue, Place }
 import ./matching { nodes_fitting }
 
 fn random_clue(edit rng: random.Rng) -> RatedClue {
-  place: Place = if rng.below(4) == 0 { :any_ancestor } else { :up(rng.below(3)) }
+  place: Place = match rng.below(6) {
+    0 => :any_ancestor
+    1 => :below
+    2 => :in_group("is", "{rng.below(3)}")
+    else => :up(rng.below(3))
+  }
+
   RatedClue { clue: Clue { place, fact: :named("is", "{rng.below(3)}") }, stability: 90 }
 }
 
