@@ -4,8 +4,8 @@
 // tries sets of clues in order of cost, and grows each by a clue that rules out one of its rivals.
 // It remembers the rivals that it has met, so most sets are rejected without a pass over the tree.
 import ./budget { sets_tried, tree_passes, tree_scans }
+import ./checklist { Checklist }
 import ./clue { RatedClue }
-import ./evidence { clues_about }
 import ./greedy { is_solution }
 import ./matching { holds }
 import ./sieve { Sieve, has_rival }
@@ -98,6 +98,7 @@ fn cheaper_than(
 
   var queue = Heap<Candidate>(), seen = Set<List<Size>>(), rivals = List<Rival>()
   var sieve = Sieve(tree)
+  checklist = Checklist(tree, pool)
   queue.push(Candidate { picks: [], rival_at: none, cost: 0 }, comes_before)
   while tries > 0 and queue.pop(comes_before) is some(candidate) and candidate.cost < limit {
     decreases tries
@@ -115,7 +116,7 @@ fn cheaper_than(
       chosen = picked(pool, candidate.picks)
       sieve.change_to(chosen)
       node = sieve.find_rival(target) else return if chosen.is_empty() { none } else { chosen }
-      rivals.push(try rival_of(tree, pool, node))
+      rivals.push(try rival_of(checklist, node))
       rivals.size - 1
     }
 
@@ -167,14 +168,16 @@ fn hardest_rival(rivals: [Rival], picks: [Size]) -> Size? {
 }
 
 // Returns none if no clue in the pool rules out the node, so that no set of them is a solution.
-fn rival_of(tree: Tree, pool: [RatedClue], node: Node) -> Rival? {
-  require node < tree.size()
+fn rival_of(checklist: Checklist, node: Node) -> Rival? {
+  spec pool = checklist.pool
+
+  require node < checklist.tree.size()
   claim never panics
-  claim (result is none) == every rated in pool { holds(tree, node, rated.clue) }
+  claim (result is none) == every rated in pool { holds(checklist.tree, node, rated.clue) }
   claim if result is some(rival) { rival.cheapest < rival.ruled_out_by.size == pool.size }
 
-  shared = clues_about(tree, node)
-  ruled_out_by = pool.map(rated => not shared.has(rated.clue))
+  profile = checklist.profile(node)
+  ruled_out_by = List.filled_by(checklist.pool.size, at => not profile.passes(at))
   cheapest = try ruled_out_by.find(true)
   Rival { ruled_out_by, cheapest }
 }

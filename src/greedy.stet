@@ -1,7 +1,7 @@
 // The quick way to a description: keep adding the most stable clue that rules out a rival.
 import ./budget { sets_tried, tree_passes, tree_scans }
-import ./clue { Clue, RatedClue, Stability }
-import ./evidence { clues_about }
+import ./checklist { Checklist }
+import ./clue { RatedClue }
 import ./sieve { Sieve, has_rival }
 import ./tree { Node, Tree }
 
@@ -38,28 +38,33 @@ pub fn solve(
 
   if max_clues == 0 { return none }
 
-  var chosen = Sieve(tree), unused = copy pool
+  checklist = Checklist(tree, pool)
+  var chosen = Sieve(tree), unused: List<Size> = List.filled_by(pool.size, at => at)
   while chosen.find_rival(target) is some(rival) {
     decreases unused.size
     invariant chosen.clues.size + unused.size == pool.size
-    invariant every rated: RatedClue {
-      pool.has(rated) == (chosen.clues.has(rated) or unused.has(rated))
-    }
+    invariant every at in unused { at < pool.size }
+    invariant every rated in chosen.clues { pool.has(rated) }
+    invariant every at, rated in pool { chosen.clues.has(rated) or unused.has(at) }
 
     invariant if max_clues is some(limit) { chosen.clues.size <= limit }
     invariant sets_tried() == chosen.clues.size and tree_scans() == chosen.clues.size
     invariant tree_passes() == chosen.clues.size
 
     if chosen.clues.size == max_clues { return none }
-    chosen.push(try take_clue(edit unused, shared: clues_about(tree, rival)))
+    profile = checklist.profile(rival)
+    chosen.push(pool[try take_clue(edit unused, is_shared: at => profile.passes(at))])
   }
 
   // The only node in a tree has no rivals, but may have some in the next version.
-  if chosen.clues.is_empty() { return [try take_clue(edit unused, shared: Map())] }
+  if chosen.clues.is_empty() {
+    return [pool[try take_clue(edit unused, is_shared: _ => false)]]
+  }
+
   chosen.clues
 }
 
-// Removes the first clue that a rival doesn't share.
-fn take_clue(edit unused: List<RatedClue>, shared: Map<Clue, Stability>) -> RatedClue? {
-  unused.remove(try unused.find_where(rated => not shared.has(rated.clue)))
+// Removes the first clue that a rival doesn't share. Clues are given by their indexes in the pool.
+fn take_clue(edit unused: List<Size>, is_shared: fn(Size) -> Bool) -> Size? {
+  unused.remove(try unused.find_where(at => not is_shared(at)))
 }

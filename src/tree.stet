@@ -211,6 +211,13 @@ internal fn Tree.has(self, node: Node, fact: Fact) -> Bool {
   @facts(node).any(rated => rated.fact == fact)
 }
 
+// Returns the nodes that have the fact. One that has it twice is listed twice.
+internal fn Tree.holders_of(self, fact: Fact) -> [Node] {
+  claim every node: Node { result.has(node) == (node < @size() and @has(node, fact)) }
+
+  if @holders.get(fact) is some(nodes) { nodes } else { [] }
+}
+
 // Says for each node whether it has the fact.
 internal fn Tree.flags(self, fact: Fact) -> List<Bool> {
   claim result.size == @size()

@@ -1,0 +1,73 @@
+// How the rest of a tree lies in relation to one node and its ancestors.
+import ./clue { Fact, Stability }
+import ./matching { group_of, is_below }
+import ./tree { Node, Tree }
+
+pub spec fn is_at_or_below(tree: Tree, node: Int, ancestor: Int) -> Bool {
+  node == ancestor or is_below(tree, node, ancestor)
+}
+
+// Takes the path from a root down to `node`. For each node of the tree, it returns the lowest one
+// on that path that it's below, or -1. Numbers rise along a path, so comparing two of them then
+// says whether one node is below another.
+pub fn branch_points(tree: Tree, node: Node) -> List<Int> {
+  require node < tree.size()
+  claim result.size == tree.size()
+  claim every point in result { -1 <= point <= node }
+  claim every step in 0..tree.size() {
+    if is_at_or_below(tree, node, step) {
+      every other, point in result { is_below(tree, other, step) == (point >= step) }
+    }
+  }
+
+  is_on_path = path_flags(tree, node)
+  var points = List<Int>()
+  for other in 0..tree.size() {
+    invariant points.size == other
+
+    points.push(match tree.parent(other) {
+      some(parent) => if is_on_path[parent] { parent } else { points[parent] }
+      none => -1
+    })
+  }
+
+  points
+}
+
+fn path_flags(tree: Tree, node: Node) -> List<Bool> {
+  require node < tree.size()
+  claim result.size == tree.size()
+  claim every other, flag in result { flag == is_at_or_below(tree, node, other) }
+
+  var flags = List.filled(tree.size(), false), at = node
+  loop {
+    decreases at
+
+    flags[at] = true
+    at = tree.parent(at) else return flags
+  }
+}
+
+// `stability` is the group's own rating of the fact.
+pub data Group { node: Node, stability: Stability }
+
+// Returns the node's group for each fact that an ancestor has, nearest first.
+pub fn groups_of(tree: Tree, node: Node) -> Map<Fact, Group> {
+  require node < tree.size()
+  claim every fact: Fact { result.get(fact)?.node == group_of(tree, node, fact) }
+
+  var groups = Map<Fact, Group>(), at = node
+  while tree.parent(at) is some(parent) {
+    decreases at
+
+    for rated in tree.facts(parent) {
+      edit group =
+        groups.get_or_insert(rated.fact, Group { node: parent, stability: rated.stability })
+      if group.node == parent { group.stability = max(group.stability, rated.stability) }
+    }
+
+    at = parent
+  }
+
+  groups
+}
