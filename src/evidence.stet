@@ -66,9 +66,9 @@ fn add_clues(edit clues: Map<Clue, Stability>, place: Place, facts: [RatedFact])
   }
 }
 
-// A clue about an ancestor also breaks if the node moves out of it. One that counts levels breaks
+// A clue about another node also breaks if either of them moves away. One that counts levels breaks
 // whenever a wrapper comes or goes in between, which is likelier the further up it looks.
-fn stability_at(place: Place, stability: Stability) -> Stability {
+pub fn stability_at(place: Place, stability: Stability) -> Stability {
   // It's 1/(levels + 1) or 9/10 of the feature's, rounded up.
   claim match place {
     :up(levels) => (result - 1) * (levels + 1) < stability <= result * (levels + 1)

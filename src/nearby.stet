@@ -1,0 +1,94 @@
+// What can be said about a node from what it contains, and from what its groups contain.
+import ./ancestry { branch_points, groups_of }
+import ./clue { Clue, Fact, Place, RatedClue, Stability }
+import ./evidence { stability_at }
+import ./matching { group_of, holds, is_below }
+import ./tree { Node, Tree }
+
+// The most nodes that may be below a node or a group, if a clue is to say what it contains.
+pub type Reach = Int where it >= 0
+
+pub spec fn count_below(tree: Tree, node: Int) -> Int {
+  range_list(0, tree.size()).count(other => is_below(tree, other, node))
+}
+
+// Whether a description of the node may use the clue.
+pub spec fn is_in_reach(tree: Tree, node: Int, clue: Clue, reach: Int) -> Bool {
+  match clue.place {
+    :up(_) | :any_ancestor => true
+    :below => count_below(tree, node) <= reach
+    :in_group(name, value) =>
+      group_of(tree, node, :named(name, value)) is some(group) and count_below(tree, group) <= reach
+  }
+}
+
+// Returns every true clue that looks down the tree and is in reach, from the nearest place first.
+pub fn clues_nearby(tree: Tree, node: Node, reach: Reach) -> List<RatedClue> {
+  require node < tree.size()
+  claim every clue: Clue {
+    result.any(rated => rated.clue == clue)
+      == (clue.place is :below | :in_group(_, _)
+        and holds(tree, node, clue)
+        and is_in_reach(tree, node, clue, reach))
+  }
+
+  var clues = List<RatedClue>()
+  if reach == 0 { return clues }
+
+  points = branch_points(tree, node)
+  highest = highest_in_reach(points, reach)
+  if node < highest { return clues }
+
+  add_clues(edit clues, :below, features_below(tree, points, node), at_most: 100)
+  for fact, group in groups_of(tree, node) {
+    if group.node < highest { continue }
+    :named(name, value) = fact else continue
+    contents = features_below(tree, points, group.node)
+    add_clues(edit clues, :in_group(name, value), contents, at_most: group.stability)
+  }
+
+  clues
+}
+
+// Returns the least number that a node on the path can have, if at most `reach` are below it.
+fn highest_in_reach(points: [Int], reach: Reach) -> Size {
+  var branches = List.filled(points.size, 0)
+  for point in points {
+    if point >= 0 { branches[point] += 1 }
+  }
+
+  var below = 0
+  for step in reverse 0..points.size {
+    below += branches[step]
+    if below > reach { return step + 1 }
+  }
+
+  0
+}
+
+// Returns the named features that are below a node on the path, each with its best rating.
+fn features_below(tree: Tree, points: [Int], step: Node) -> Map<Fact, Stability> {
+  var features = Map<Fact, Stability>()
+  for node, point in points {
+    if point < step { continue }
+    for rated in tree.facts(node) {
+      if rated.fact is not :named(_, _) { continue }
+      edit best = features.get_or_insert(rated.fact, rated.stability)
+      best = max(best, rated.stability)
+    }
+  }
+
+  features
+}
+
+fn add_clues(
+  edit clues: List<RatedClue>,
+  place: Place,
+  features: Map<Fact, Stability>,
+  at_most: Stability,
+) {
+  for fact, stability in features {
+    clue = Clue { place, fact }
+    clues.push(RatedClue { clue, stability: stability_at(place, min(stability, at_most)) })
+  }
+}
