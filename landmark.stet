@@ -7,6 +7,7 @@ import ./src/address
 import ./src/cheapest
 import ./src/clue
 import ./src/matching
+import ./src/nearby
 import ./src/search
 import ./src/sieve
 import ./src/tree
@@ -25,6 +26,7 @@ pub type Fact = clue.Fact
 
 pub type Options = search.Options
 pub type Count = search.Count
+pub type Reach = nearby.Reach
 pub type Outcome = vote.Outcome
 pub type Match = vote.Match
 

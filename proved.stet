@@ -2,6 +2,7 @@
 import json
 import ./landmark { Address, Clue, Node, Options, Outcome, Tree, describe, find }
 import ./src/matching { fits }
+import ./src/nearby { is_in_reach }
 import ./src/outline { Outline }
 import ./src/search { are_independent, has_twin, singles_out, uses_position }
 import ./src/vote { leads, votes_for }
@@ -26,6 +27,7 @@ pub proof fn my_positions_are_a_last_resort(
 ) {
   require node < mine.items.size and not uses_position(by_hand)
   require every other in 0..mine.items.size { mine.matches(other, by_hand) == (other == node) }
+  require every clue in by_hand { mine.is_in_reach(node, clue, options.reach) }
 
   claim if mine.tree() returns tree and describe(tree, node, options) returns address {
     every each in address.descriptions { not uses_position(each.clues) }
@@ -66,17 +68,18 @@ pub proof fn descriptions_are_unique_and_independent(tree: Tree, node: Node, opt
   }
 }
 
-// If anyone can write a unique description without positions, then the address has none.
+// If anyone can write a unique description in reach and without positions, the address has none.
 pub proof fn position_is_a_last_resort(tree: Tree, node: Node, options: Options, by_hand: [Clue]) {
   require node < tree.size()
   require singles_out(tree, node, by_hand) and not uses_position(by_hand)
+  require every clue in by_hand { is_in_reach(tree, node, clue, options.reach) }
 
   claim if describe(tree, node, options) returns address {
     every each in address.descriptions { not uses_position(each.clues) }
   }
 
   // A twin would fit `by_hand` too.
-  prove not has_twin(tree, node)
+  prove not has_twin(tree, node, options.reach)
 }
 
 pub proof fn a_tie_is_never_broken(tree: Tree, address: Address, one: Node, other: Node) {

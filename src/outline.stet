@@ -31,6 +31,20 @@ pub spec fn Outline.is_true(self, node: Int, clue: Clue) -> Bool {
   }
 }
 
+// Whether a description of the node may use the clue.
+pub spec fn Outline.is_in_reach(self, node: Int, clue: Clue, reach: Int) -> Bool {
+  match clue.place {
+    :up(_) | :any_ancestor => true
+    :below => @count_below(node) <= reach
+    :in_group(name, value) =>
+      @group_of(node, :named(name, value)) is some(group) and @count_below(group) <= reach
+  }
+}
+
+spec fn Outline.count_below(self, node: Int) -> Int {
+  range_list(0, @items.size).count(other => @descends(other, node))
+}
+
 spec fn Outline.is_below(self, node: Int, levels: Int, fact: Fact) -> Bool {
   decreases max(levels, 0)
 

@@ -6,6 +6,7 @@ import ./clue { Clue, Fact, Place, RatedClue, Stability }
 import ./evidence { clues_about }
 import ./greedy { is_solution }
 import ./matching { fits, holds }
+import ./nearby { Reach, clues_nearby, is_in_reach }
 import ./sieve { has_rival }
 import ./tree { Node, Tree }
 
@@ -16,6 +17,9 @@ pub data Options {
 
   // How many sets of clues the search may try, once it has a first description.
   budget: Size = 2_000,
+
+  // A clue may say what a node or its group contains only if at most this many nodes are below it.
+  reach: Reach = 100,
 }
 
 pub spec fn singles_out(tree: Tree, target: Node, clues: [Clue]) -> Bool {
@@ -30,25 +34,40 @@ spec fn has_position(pool: [RatedClue]) -> Bool {
   any rated in pool { rated.clue.fact is :position(_) }
 }
 
-// Whether all that can be said of the target, apart from positions, is true of another node too.
-pub spec fn has_twin(tree: Tree, target: Node) -> Bool {
+// Whether all that the reach lets us say of the target, apart from positions, is true of another
+// node too.
+pub spec fn has_twin(tree: Tree, target: Node, reach: Int) -> Bool {
   any twin in 0..tree.size() {
     twin != target and every clue: Clue {
-      if clue.fact is not :position(_) and holds(tree, target, clue) { holds(tree, twin, clue) }
+      if clue.fact is not :position(_) and is_usable(tree, target, clue, reach) {
+        holds(tree, twin, clue)
+      }
     }
   }
+}
+
+spec fn is_usable(tree: Tree, target: Node, clue: Clue, reach: Int) -> Bool {
+  holds(tree, target, clue) and is_in_reach(tree, target, clue, reach)
 }
 
 pub spec fn are_independent(descriptions: [Description]) -> Bool {
   every i in 0..descriptions.size {
     every j in 0..i {
-      every clue in descriptions[i].clues { not mentions(descriptions[j], clue.fact) }
+      every clue in descriptions[i].clues { not overlaps(descriptions[j], clue) }
     }
   }
 }
 
-pub spec fn mentions(description: Description, fact: Fact) -> Bool {
-  any clue in description.clues { clue.fact == fact }
+// Whether a description relies on any of the facts that a clue does.
+spec fn overlaps(description: Description, clue: Clue) -> Bool {
+  any other in description.clues {
+    mentions(other, clue.fact)
+      or (clue.place is :in_group(name, value) and mentions(other, :named(name, value)))
+  }
+}
+
+spec fn mentions(clue: Clue, fact: Fact) -> Bool {
+  clue.fact == fact or (clue.place is :in_group(name, value) and fact == :named(name, value))
 }
 
 // Whether each clue that the search didn't pick is at least as likely to last as to change.
@@ -67,20 +86,24 @@ pub fn describe(tree: Tree, target: Node, options: Options = Options {}) -> Addr
   require target < tree.size()
   claim every each in result.descriptions { singles_out(tree, target, each.clues) }
   claim every each in result.descriptions {
-    if uses_position(each.clues) { has_twin(tree, target) }
+    if uses_position(each.clues) { has_twin(tree, target, options.reach) }
+  }
+
+  claim every each in result.descriptions {
+    every clue in each.clues { is_in_reach(tree, target, clue, options.reach) }
   }
 
   claim are_independent(result.descriptions)
   claim result.descriptions.size <= min(options.max_descriptions, options.budget + 1)
 
-  address_from(first_solution(tree, target), options)
+  address_from(first_solution(tree, target, options.reach), options)
 }
 
 // Makes the first solution cheaper and looks for more, which is the work that the budget pays for.
 fn address_from(take start: Start, options: Options) -> Address {
   claim every each in result.descriptions { singles_out(start.tree, start.target, each.clues) }
   claim every each in result.descriptions {
-    if uses_position(each.clues) { has_position(start.pool) }
+    every clue in each.clues { start.pool.any(rated => rated.clue == clue) }
   }
 
   claim are_independent(result.descriptions)
@@ -111,11 +134,11 @@ fn address_from(take start: Start, options: Options) -> Address {
     invariant tree_scans() + tries <= options.budget + descriptions.size
     invariant every rated in pool { holds(tree, target, rated.clue) }
     invariant every each in descriptions {
-      if uses_position(each.clues) { has_position(old start.pool) }
+      every clue in each.clues { (old start.pool).any(rated => rated.clue == clue) }
     }
 
     invariant every each in descriptions {
-      every rated in pool { not mentions(each, rated.clue.fact) }
+      every rated in pool { not overlaps(each, rated.clue) }
     }
 
     invariant every rated in pool { (old start.pool).has(rated) }
@@ -178,10 +201,24 @@ fn is_name_at(clue: Clue, place: Place) -> Bool {
 // renamed throughout the tree then breaks only one description.
 fn independent_of(used: [RatedClue], pool: [RatedClue]) -> List<RatedClue> {
   claim every rated in result {
-    pool.has(rated) and every other in used { other.clue.fact != rated.clue.fact }
+    pool.has(rated) and every other in used { not share_a_fact(other.clue, rated.clue) }
   }
 
-  pool.filter(rated => used.all(other => other.clue.fact != rated.clue.fact))
+  pool.filter(rated => used.all(other => not share_a_fact(other.clue, rated.clue)))
+}
+
+fn share_a_fact(one: Clue, other: Clue) -> Bool {
+  one.fact == other.fact
+    or is_group_by(one.place, other.fact)
+    or is_group_by(other.place, one.fact)
+    or (one.place is :in_group(_, _) and one.place == other.place)
+}
+
+fn is_group_by(place: Place, fact: Fact) -> Bool {
+  place is :in_group(name, value)
+    and fact is :named(its_name, its_value)
+    and name == its_name
+    and value == its_value
 }
 
 // What a description may mention. Each of these adds to the one before.
@@ -200,24 +237,25 @@ type Start { tree: read Tree, target: Node, pool: List<RatedClue>, chosen: List<
   claim every rated in @pool { holds(@tree, @target, rated.clue) }
 
 // Finds the smallest vocabulary that can single out the target, and one way that it does.
-fn first_solution(tree: Tree, target: Node) -> Start {
+fn first_solution(tree: Tree, target: Node, reach: Reach) -> Start {
   require target < tree.size()
   claim identical(result.tree, tree) and result.target == target
   claim greedy.solve.calls.size <= 3
-  claim if has_position(result.pool) { has_twin(tree, target) }
+  claim if has_position(result.pool) { has_twin(tree, target, reach) }
+  claim every rated in result.pool { is_in_reach(tree, target, rated.clue, reach) }
 
-  solve_with(tree, target, :names)
-    else solve_with(tree, target, :depth)
-    else solve_with(tree, target, :positions)
+  solve_with(tree, target, reach, :names)
+    else solve_with(tree, target, reach, :depth)
+    else solve_with(tree, target, reach, :positions)
     else panic("no two nodes have the same path of positions from a root")
 }
 
-fn solve_with(tree: Tree, target: Node, vocabulary: Vocabulary) -> Start? {
+fn solve_with(tree: Tree, target: Node, reach: Reach, vocabulary: Vocabulary) -> Start? {
   require target < tree.size()
-  claim if vocabulary is :depth and result is none { has_twin(tree, target) }
+  claim if vocabulary is :depth and result is none { has_twin(tree, target, reach) }
   claim if vocabulary is :positions { result is not none }
 
-  pool = pool_of(tree, target, vocabulary)
+  pool = pool_of(tree, target, reach, vocabulary)
   proof has_a_root(tree, target)
   prove every other in 0..tree.size() {
     other == target or can_tell_apart(tree, target, other)
@@ -229,15 +267,16 @@ fn solve_with(tree: Tree, target: Node, vocabulary: Vocabulary) -> Start? {
   Start { tree, target, pool, chosen }
 }
 
-// Returns the clues that the search may choose from, most stable first.
-fn pool_of(tree: Tree, target: Node, vocabulary: Vocabulary) -> List<RatedClue> {
+// Returns the clues that the search may choose from, most stable first. Of those that are equally
+// stable, the ones that look up the tree come first, since they're simpler.
+fn pool_of(tree: Tree, target: Node, reach: Reach, vocabulary: Vocabulary) -> List<RatedClue> {
   require target < tree.size()
   claim every rated in result {
-    holds(tree, target, rated.clue) and allows(vocabulary, rated.clue.fact)
+    is_usable(tree, target, rated.clue, reach) and allows(vocabulary, rated.clue.fact)
   }
 
   claim every clue: Clue {
-    if holds(tree, target, clue) and allows(vocabulary, clue.fact) {
+    if is_usable(tree, target, clue, reach) and allows(vocabulary, clue.fact) {
       result.any(rated => rated.clue == clue)
     }
   }
@@ -247,6 +286,7 @@ fn pool_of(tree: Tree, target: Node, vocabulary: Vocabulary) -> List<RatedClue> 
     if allows(vocabulary, clue.fact) { pool.push(RatedClue { clue, stability }) }
   }
 
+  pool.append(clues_nearby(tree, target, reach))
   pool.sort_by(rated => -rated.stability)
   pool
 }
@@ -286,7 +326,9 @@ proof fn has_a_root(tree: Tree, node: Node) {
 }
 
 spec fn can_tell_apart(tree: Tree, node: Node, other: Int) -> Bool {
-  any clue: Clue { holds(tree, node, clue) and not holds(tree, other, clue) }
+  any clue: Clue {
+    clue.place is :up(_) and holds(tree, node, clue) and not holds(tree, other, clue)
+  }
 }
 
 proof fn nodes_differ(tree: Tree, node: Node, other: Node) {

@@ -128,7 +128,7 @@ test "every description but the first has to be paid for" {
 test "making a description cheaper uses half of the budget, rounded up" {
   // Only h is needed. Finding that out takes one try, and dropping each other letter takes another.
   tree = lettered([90; 8], ["abcdefg"])
-  pool = pool_of(tree, 0, :names)
+  pool = pool_of(tree, 0, 100, :names)
   budget = each(1..=16)
   address = address_from(Start { tree, target: 0, pool, chosen: pool }, Options { budget })
   expect address.descriptions[0].clues.size == 9 - (budget + 1) / 2
@@ -147,7 +147,7 @@ test "a description that's hard to make cheaper leaves budget for the next" {
 }
 
 test "the defaults are those in the README" {
-  expect Options {} == Options { max_descriptions: 3, budget: 2_000 }
+  expect Options {} == Options { max_descriptions: 3, budget: 2_000, reach: 100 }
 }
 
 test "two equal chains don't take a clue for each level" {

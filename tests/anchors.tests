@@ -1,6 +1,6 @@
 // Which names are added to a description by position or depth, as a guard against a wrong match.
 import json
-import landmark { Address, Feature, Match, Node, Stability, Tree }
+import landmark { Address, Feature, Match, Node, Options, Stability, Tree }
 
 // A root and its two children, which have the same features.
 fn twins(root: [Feature], child: [Feature]) -> Tree {
@@ -17,8 +17,8 @@ fn in_build(build: Str) -> Tree {
 }
 
 // The node's address in words, with each description's clues in alphabetical order.
-fn words(tree: Tree, node: Node) -> Text {
-  landmark.describe(tree, node).descriptions
+fn words(tree: Tree, node: Node, options: Options = Options {}) -> Text {
+  landmark.describe(tree, node, options).descriptions
     .map(each => "{each.clues.map(clue => "{clue}").sorted().join(", ")} ({each.weight})")
     .join(" | ")
 }
@@ -88,8 +88,15 @@ fn three_divs(stability: Stability) -> Tree {
 }
 
 test "a description by depth is given only stable names too" {
-  expect words(three_divs(90), 1) == `child of a root, inside tag="div", tag="div" (1)`
-  expect words(three_divs(30), 1) == "child of a root (1)"
+  // With any reach, it's the only div that's both inside another and contains one.
+  no_reach = Options { reach: 0 }
+  expect words(three_divs(90), 1, no_reach) == `child of a root, inside tag="div", tag="div" (1)`
+  expect words(three_divs(30), 1, no_reach) == "child of a root (1)"
+}
+
+test "what a node contains is used before its depth, and calls for no guard" {
+  expect words(three_divs(90), 1) == `contains tag="div", inside tag="div" (81)`
+  expect words(three_divs(30), 1) == `contains tag="div", inside tag="div" (27)`
 }
 
 test "an address that was saved with a flimsy name still relies on it" {

@@ -41,7 +41,8 @@ fn facts_of(nodes: [Plain], node: Size) -> List<(Fact, Int)> {
   facts
 }
 
-data Truth { clue: Clue, rating: Int }
+// `reach` is the least that lets a description use the clue.
+data Truth { clue: Clue, rating: Int, reach: Int = 0 }
 
 fn truths(nodes: [Plain], node: Size) -> List<Truth> {
   var all = List<Truth>(), next: Size? = node, level = 0
@@ -61,14 +62,54 @@ fn truths(nodes: [Plain], node: Size) -> List<Truth> {
     level += 1
   }
 
+  all + truths_below(nodes, node)
+}
+
+// Nearest first.
+fn ancestors(nodes: [Plain], node: Size) -> List<Size> {
+  if nodes[node].parent is some(parent) { [parent] + ancestors(nodes, parent) } else { [] }
+}
+
+// The clues that look below `top`. Each rating counts for no more than `cap`.
+fn contents(nodes: [Plain], top: Size, place: Place, cap: Int) -> List<Truth> {
+  below = List.filled_by(nodes.size, at => at).filter(at => ancestors(nodes, at).has(top))
+  below.flat_map(at => nodes[at].names).map(((name, own)) => {
+    rating = min(own, cap)
+    clue = Clue { place, fact: :named("is", name) }
+    Truth { clue, rating: rating - rating / 10, reach: below.size }
+  })
+}
+
+fn truths_below(nodes: [Plain], node: Size) -> List<Truth> {
+  var all = contents(nodes, node, :below, cap: 100), nearer = List<Text>()
+  for group in ancestors(nodes, node) {
+    for (name, rating) in nodes[group].names {
+      if not nearer.has(name) {
+        all += contents(nodes, group, :in_group("is", name), cap: rating)
+      }
+    }
+
+    nearer += nodes[group].names.map(((name, _)) => name)
+  }
+
   all
 }
 
+fn in_reach(nodes: [Plain], node: Size, reach: Int) -> List<Truth> {
+  truths(nodes, node).filter(truth => truth.reach <= reach)
+}
+
+fn random_reach(edit rng: random.Rng) -> Int { [0, 1, 2, 3, 5, 8, 100, 100][rng.below(8)] }
+
+fn facts_in(clue: Clue) -> List<Fact> {
+  if clue.place is :in_group(name, value) { [clue.fact, :named(name, value)] } else { [clue.fact] }
+}
+
 // For each node, the clues that are true of it.
-type World = List<List<Clue>>
+type World = List<Set<Clue>>
 
 fn world_of(nodes: [Plain]) -> World {
-  List.filled_by(nodes.size, node => truths(nodes, node).map(truth => truth.clue))
+  List.filled_by(nodes.size, node => Set.of(clues_of(truths(nodes, node))))
 }
 
 fn matched(world: World, clues: [Clue]) -> List<Size> {
@@ -124,14 +165,17 @@ test "every node gets unique, independent descriptions, with position only if it
   tree = tree_of(nodes)
   world = world_of(nodes)
   for node in 0..nodes.size {
-    needs_position = matched(world, world[node].filter(clue => not is_position(clue))).size > 1
+    reach = random_reach(edit rng)
+    allowed = clues_of(in_reach(nodes, node, reach))
+    needs_position = matched(world, allowed.filter(clue => not is_position(clue))).size > 1
     for budget in [0, 1 + rng.below(12), 200] {
       var used = List<Fact>()
-      for description in landmark.describe(tree, node, Options { budget }).descriptions {
+      for description in landmark.describe(tree, node, Options { budget, reach }).descriptions {
         expect matched(world, description.clues) == [node]
         expect description.clues.any(is_position) == needs_position
-        expect not description.clues.any(clue => used.has(clue.fact))
-        used += description.clues.map(clue => clue.fact)
+        expect description.clues.all(clue => allowed.has(clue))
+        expect not description.clues.flat_map(facts_in).any(fact => used.has(fact))
+        used += description.clues.flat_map(facts_in)
       }
     }
   }
@@ -142,10 +186,12 @@ test "with enough budget, no description by names is cheaper than the first" (se
   nodes = random_nodes(edit rng, 1 + rng.below(14))
   world = world_of(nodes)
   for node in 0..nodes.size {
-    names = truths(nodes, node).filter(truth => truth.clue.fact is :named(_, _))
+    reach = random_reach(edit rng)
+    names = in_reach(nodes, node, reach).filter(truth => truth.clue.fact is :named(_, _))
     if names.is_empty() or matched(world, names.map(truth => truth.clue)).size > 1 { continue }
 
-    first = landmark.describe(tree_of(nodes), node, Options { budget: 1_000_000 }).descriptions[0]
+    options = Options { budget: 1_000_000, reach }
+    first = landmark.describe(tree_of(nodes), node, options).descriptions[0]
     used = first.clues.filter_map(clue => {
       copy names.filter(truth => truth.clue == clue).max_by(truth => truth.rating)
     })
@@ -166,8 +212,8 @@ fn is_unique(world: World, chosen: [Truth]) -> Bool {
 
 // The clues that an address may use: names if they'll do, or else depth too, or else all of them.
 // Each has the best of its ratings.
-fn usable(nodes: [Plain], world: World, node: Size) -> List<Truth> {
-  known = truths(nodes, node)
+fn usable(nodes: [Plain], world: World, node: Size, reach: Int) -> List<Truth> {
+  known = in_reach(nodes, node, reach)
   var all = List<Truth>()
   for truth in known {
     if known.all(other => other.clue != truth.clue or other.rating <= truth.rating) {
@@ -193,7 +239,8 @@ fn choices(address: Address, take pool: List<Truth>) -> (List<Choice>, List<Trut
     expect used.size == description.clues.size
     expect used.map(truth => truth.rating).min() == description.weight
     all.push(Choice { used, pool })
-    pool.retain(truth => not description.clues.any(clue => clue.fact == truth.clue.fact))
+    spent = description.clues.flat_map(facts_in)
+    pool.retain(truth => not facts_in(truth.clue).any(fact => spent.has(fact)))
   }
 
   (all, pool)
@@ -225,9 +272,10 @@ test "with enough budget, each description is the cheapest that's left, until no
   nodes = random_nodes(edit rng, 1 + rng.below(14))
   world = world_of(nodes)
   for node in 0..nodes.size {
-    options = Options { max_descriptions: 1 + rng.below(5), budget: 1_000_000 }
+    reach = random_reach(edit rng)
+    options = Options { max_descriptions: 1 + rng.below(5), budget: 1_000_000, reach }
     address = landmark.describe(tree_of(nodes), node, options)
-    (made, left) = choices(address, usable(nodes, world, node))
+    (made, left) = choices(address, usable(nodes, world, node, reach))
     expect made.size == options.max_descriptions or not is_unique(world, left)
     for choice in made {
       expect cores(choice).any(core => {
@@ -243,8 +291,9 @@ test "on any budget, shape is used only if names won't do, and then it's anchore
   world = world_of(nodes)
   for node in 0..nodes.size {
     for budget in [0, 1 + rng.below(12), 200] {
-      address = landmark.describe(tree_of(nodes), node, Options { budget })
-      (made, _) = choices(address, usable(nodes, world, node))
+      reach = random_reach(edit rng)
+      address = landmark.describe(tree_of(nodes), node, Options { budget, reach })
+      (made, _) = choices(address, usable(nodes, world, node, reach))
       for choice in made.filter(choice => not clues_of(choice.used).all(is_name)) {
         for place in [Place.up(0), Place.any_ancestor] {
           best = anchors(choice.pool, place)
@@ -264,7 +313,8 @@ test "the vote on a changed tree agrees with a count by hand" (seed: u32) {
   }
 
   for node in 0..nodes.size {
-    address = landmark.describe(tree_of(nodes), node, Options { budget: 50 })
+    options = Options { budget: 50, reach: random_reach(edit rng) }
+    address = landmark.describe(tree_of(nodes), node, options)
     expect landmark.find(tree_of(later), address) == election(world_of(later), address)
   }
 }
