@@ -22,14 +22,21 @@ pub spec fn is_in_reach(tree: Tree, node: Int, clue: Clue, reach: Int) -> Bool {
   }
 }
 
-// Returns every true clue that looks down the tree and is in reach, from the nearest place first.
+// If only one node has the group's feature, `inside` that feature says as much, and costs no more.
+pub spec fn is_redundant(tree: Tree, clue: Clue) -> Bool {
+  clue.place is :in_group(name, value) and tree.holders_of(:named(name, value)).size == 1
+}
+
+// Returns every true clue that looks down the tree, is in reach and isn't redundant, from the
+// nearest place first.
 pub fn clues_nearby(tree: Tree, node: Node, reach: Reach) -> List<RatedClue> {
   require node < tree.size()
   claim every clue: Clue {
     result.any(rated => rated.clue == clue)
       == (clue.place is :below | :in_group(_, _)
         and holds(tree, node, clue)
-        and is_in_reach(tree, node, clue, reach))
+        and is_in_reach(tree, node, clue, reach)
+        and not is_redundant(tree, clue))
   }
 
   var clues = List<RatedClue>()
@@ -39,11 +46,18 @@ pub fn clues_nearby(tree: Tree, node: Node, reach: Reach) -> List<RatedClue> {
   highest = highest_in_reach(points, reach)
   if node < highest { return clues }
 
-  add_clues(edit clues, :below, features_below(tree, points, node), at_most: 100)
+  var top = node, contents = features_below(tree, points, node)
+  add_clues(edit clues, :below, contents, at_most: 100)
   for fact, group in groups_of(tree, node) {
-    if group.node < highest { continue }
+    if group.node < highest or tree.holders_of(fact).size == 1 { continue }
     :named(name, value) = fact else continue
-    contents = features_below(tree, points, group.node)
+
+    // One ancestor is often the group for several features in a row.
+    if group.node != top {
+      top = group.node
+      contents = features_below(tree, points, top)
+    }
+
     add_clues(edit clues, :in_group(name, value), contents, at_most: group.stability)
   }
 

@@ -12,6 +12,7 @@ fn words(tree: Tree, node: Node, reach: Reach) -> List<Text> {
 //     3 button
 //       4 icon
 //   5 footer
+// 6 another list, and another row
 fn sample() -> Tree {
   var tree = Tree()
   tree.add(none, [kind("list", 100)])
@@ -20,6 +21,7 @@ fn sample() -> Tree {
   tree.add(1, [kind("button", 90), :position(100)])
   tree.add(3, [kind("icon", 1)])
   tree.add(0, [kind("footer", 100)])
+  tree.add(none, [kind("list", 100), kind("row", 100)])
   tree
 }
 
@@ -55,6 +57,15 @@ test "a nearby clue's rating is rounded up" {
   (group, held) = each((rating, 100), (100, rating))
   var tree = Tree()
   tree.add(tree.add(tree.add(none, [kind("row", group)]), []), [kind("text", held)])
+  tree.add(none, [kind("row", 100)])
   expect clues_nearby(tree, 1, 100).map(rated => rated.stability)
     == [held - held / 10, rating - rating / 10]
+}
+
+test "a feature that only one node has makes no group clues" {
+  expect words(sample(), 4, reach: 1).is_empty()
+
+  var tree = sample()
+  tree.add(none, [kind("button", 90)])
+  expect words(tree, 4, reach: 1) == [`in the is="button" that contains is="icon" (1)`]
 }

@@ -6,7 +6,7 @@ import ./clue { Clue, Fact, Place, RatedClue, Stability }
 import ./evidence { clues_about }
 import ./greedy { is_solution }
 import ./matching { fits, holds }
-import ./nearby { Reach, clues_nearby, is_in_reach }
+import ./nearby { Reach, clues_nearby, is_in_reach, is_redundant }
 import ./sieve { has_rival }
 import ./tree { Node, Tree }
 
@@ -199,12 +199,13 @@ fn is_name_at(clue: Clue, place: Place) -> Bool {
 
 // Drops the clues about a fact that's been used, wherever they look for it. A feature that's
 // renamed throughout the tree then breaks only one description.
-fn independent_of(used: [RatedClue], pool: [RatedClue]) -> List<RatedClue> {
+fn independent_of(used: [RatedClue], take pool: List<RatedClue>) -> List<RatedClue> {
   claim every rated in result {
-    pool.has(rated) and every other in used { not share_a_fact(other.clue, rated.clue) }
+    (old pool).has(rated) and every other in used { not share_a_fact(other.clue, rated.clue) }
   }
 
-  pool.filter(rated => used.all(other => not share_a_fact(other.clue, rated.clue)))
+  pool.retain(rated => used.all(other => not share_a_fact(other.clue, rated.clue)))
+  pool
 }
 
 fn share_a_fact(one: Clue, other: Clue) -> Bool {
@@ -276,7 +277,9 @@ fn pool_of(tree: Tree, target: Node, reach: Reach, vocabulary: Vocabulary) -> Li
   }
 
   claim every clue: Clue {
-    if is_usable(tree, target, clue, reach) and allows(vocabulary, clue.fact) {
+    if is_usable(tree, target, clue, reach)
+        and allows(vocabulary, clue.fact)
+        and not is_redundant(tree, clue) {
       result.any(rated => rated.clue == clue)
     }
   }
@@ -287,7 +290,7 @@ fn pool_of(tree: Tree, target: Node, reach: Reach, vocabulary: Vocabulary) -> Li
   }
 
   pool.append(clues_nearby(tree, target, reach))
-  pool.sort_by(rated => -rated.stability)
+  pool.sort_by_int(rated => -rated.stability)
   pool
 }
 

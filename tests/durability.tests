@@ -93,7 +93,7 @@ test "the outcomes are those in the README" {
   expect score(Options { max_descriptions: 1 })
     == Score { right: 402, wrong: 17, ambiguous: 54, lost: 127 }
   expect score(Options {}) == Score { right: 507, wrong: 22, ambiguous: 22, lost: 49 }
-  expect score(Options {}, percent: 50) == Score { right: 451, wrong: 3, ambiguous: 22, lost: 124 }
+  expect score(Options {}, percent: 50) == Score { right: 452, wrong: 3, ambiguous: 22, lost: 123 }
   expect score(Options { reach: 0 }) == Score { right: 492, wrong: 16, ambiguous: 22, lost: 70 }
 }
 
