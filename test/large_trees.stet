@@ -1,15 +1,17 @@
 // Describes and finds nodes in large trees of several shapes, and prints how long that took.
-import landmark { Feature, Node, Tree }
+import landmark { Feature, Node, Options, Tree }
 import random
 
 const size = 100_000
 
-// A page has varied features. The others are made of like nodes, which is the hardest case.
-type Shape = page | flat | binary | chain | two_chains | comb | noise
+// A page has varied features, and a list has rows that differ only in what they contain. The others
+// are made of like nodes, which is the hardest case.
+type Shape = page | list | flat | binary | chain | two_chains | comb | noise
 
 fn parent_of(shape: Shape, node: Node, edit rng: random.Rng) -> Node {
   match shape {
     :page | :noise => rng.below(node)
+    :list => if node % 3 == 1 { 0 } else { (node - 1) / 3 * 3 + 1 }
     :flat => 0
     :binary => (node - 1) / 2
     :chain => node - 1
@@ -30,6 +32,11 @@ fn features_of(shape: Shape, node: Node, edit rng: random.Rng) -> List<Feature> 
       if rng.below(20) == 0 { features.push(:named("id", "{node}", 95)) }
       features
     }
+    :list => match node % 3 {
+      1 => [:named("tag", "li", 85)]
+      2 => [:named("text", "item {node}", 60)]
+      else => [:named("tag", "button", 85)]
+    }
     :noise => List.filled_by(8, bit => Feature.named("bit {bit}", "{rng.below(2)}", 90))
     :flat | :binary | :chain | :two_chains | :comb => [:named("tag", "div", 85)]
   }
@@ -48,15 +55,15 @@ fn tree_of(shape: Shape) -> Tree {
 fn main() -> u8 {
   for shape in Shape.all {
     tree = tree_of(shape)
-    for node in [size / 2, size - 1] {
+    for (node, reach) in [(0, 100), (size / 2, 100), (size - 1, 100), (size - 1, size)] {
       started = Clock.monotonic()
-      address = landmark.describe(tree, node)
+      address = landmark.describe(tree, node, Options { reach })
       described = Clock.monotonic()
       outcome = landmark.find(tree, address)
       times =
         "describe {(described - started).ms()} ms, find {(Clock.monotonic() - described).ms()} ms"
       Console.print(
-        "{shape.name}: {times}, clues {address.descriptions.map(each => each.clues.size)}"
+        "{shape.name}, node {node}, reach {reach}: {times}, clues {address.descriptions.map(each => each.clues.size)}"
       )
       _ = Stdout.flush()
       if not (outcome is :found(winner) and winner.node == node) { return 1 }

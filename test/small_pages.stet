@@ -1,0 +1,95 @@
+// Describes nodes all over pages of 5,000, and prints the longest time for each kind of page.
+import landmark { Feature, Node, Tree }
+import random
+
+const size = 5_000
+
+// README.md says 50 ms, so this leaves room for a slow or busy machine.
+const time_limit = 250ms
+
+// The cards and the wrappers come in blocks of 100 nodes, which is as much as the reach allows.
+// Wrappers are the hardest case, since each one is a group for all of those inside it.
+type Shape = varied | noise | cart | cards | equal_cards | wrappers | equal_wrappers
+
+fn tag(value: Str) -> Feature { :named("tag", value, 90) }
+
+fn varied_features(node: Node, edit rng: random.Rng) -> List<Feature> {
+  var features: List<Feature> = [
+    :named("tag", "{rng.below(12)}", 85),
+    :named("class", "{rng.below(200)}", 40),
+    :named("text", "{rng.below(5_000)}", 60),
+  ]
+
+  if rng.below(20) == 0 { features.push(:named("id", "{node}", 95)) }
+  features
+}
+
+fn noise(edit rng: random.Rng) -> List<Feature> {
+  List.filled_by(8, bit => Feature.named("bit {bit}", "{rng.below(2)}", 90))
+}
+
+fn add_row(edit tree: Tree) {
+  row = tree.add(0, [tag("tr"), :named("class", "row", 50)])
+  tree.add(row, [tag("td"), :named("text", "item {row}", 70)])
+  tree.add(tree.add(row, [tag("td")]), [tag("button"), :named("text", "Remove", 70)])
+}
+
+// Each part's parent is one of the `spread` before it. Blocks differ only in their texts and ids.
+fn add_block(edit tree: Tree, edit rng: random.Rng, spread: Int, is_equal: Bool) {
+  var layout = random.new(2)
+  top = tree.add(0, [tag("article")])
+  for part in 0..99 {
+    var features: List<Feature> = [tag("{layout.below(12)}"), :named("class", "part {part}", 60)]
+    if layout.below(2) == 0 {
+      features.push(:named("text", "{part} {if is_equal { 0 } else { rng.below(3) }}", 70))
+    }
+
+    if not is_equal { features.push(:named("id", "{tree.size()}", 30)) }
+    tree.add(top + part - layout.below(min(part + 1, spread)), features)
+  }
+}
+
+fn page_of(shape: Shape) -> Tree {
+  var tree = Tree.new(), rng = random.new(1)
+  tree.add(none, [tag("body")])
+  while tree.size() < size {
+    match shape {
+      :varied => tree.add(rng.below(tree.size()), varied_features(tree.size(), edit rng))
+      :noise => tree.add(rng.below(tree.size()), noise(edit rng))
+      :cart => add_row(edit tree)
+      :cards => add_block(edit tree, edit rng, spread: 10, is_equal: false)
+      :equal_cards => add_block(edit tree, edit rng, spread: 10, is_equal: true)
+      :wrappers => add_block(edit tree, edit rng, spread: 1, is_equal: false)
+      :equal_wrappers => add_block(edit tree, edit rng, spread: 1, is_equal: true)
+    }
+  }
+
+  tree
+}
+
+// The best of three, in case the machine was busy with something else.
+fn time_to_describe(tree: Tree, node: Node) -> Duration {
+  var best = 1h
+  for _ in 0..3 {
+    started = Clock.monotonic()
+    address = landmark.describe(tree, node)
+    best = min(best, Clock.monotonic() - started)
+    if not (landmark.find(tree, address) is :found(winner) and winner.node == node) {
+      panic("node {node} wasn't found in its own tree")
+    }
+  }
+
+  best
+}
+
+fn main() -> u8 {
+  for shape in Shape.all {
+    tree = page_of(shape)
+    var longest = 0s
+    for node in 0..size by 111 { longest = max(longest, time_to_describe(tree, node)) }
+    Console.print("{shape.name}: {longest}")
+    if longest > time_limit { return 1 }
+  }
+
+  0
+}
