@@ -43,6 +43,7 @@ pub fn describe(original: Tree, node: Node, options: Options = Options {}) -> Ad
   claim never uses sieve.Sieve.find_rival except [search.first_solution, search.address_from]
   claim never uses cheapest.improve except [search.address_from]
   claim never uses matching.nodes_fitting
+  claim never uses tree.Tree.flags except [matching.clue_flags]
 
   search.describe(original, node, options)
 }

@@ -1,7 +1,7 @@
 // How the rest of a tree lies in relation to one node and its ancestors.
 import ./clue { Fact, Stability }
 import ./matching { group_of, is_below }
-import ./tree { Node, Tree }
+import ./tree { Node, RatedFact, Tree }
 
 pub spec fn is_at_or_below(tree: Tree, node: Int, ancestor: Int) -> Bool {
   node == ancestor or is_below(tree, node, ancestor)
@@ -24,6 +24,16 @@ pub fn branch_points(tree: Tree, node: Node) -> List<Int> {
   var points = List<Int>()
   for other in 0..tree.size() {
     invariant points.size == other
+    invariant every point in points { -1 <= point <= node }
+    invariant every step in 0..tree.size() {
+      if is_at_or_below(tree, node, step) {
+        every earlier, point in points { is_below(tree, earlier, step) == (point >= step) }
+      }
+    }
+
+    if tree.parent(other) is some(parent) {
+      proof numbers_rise(tree, node, parent)
+    }
 
     points.push(match tree.parent(other) {
       some(parent) => if is_on_path[parent] { parent } else { points[parent] }
@@ -34,6 +44,17 @@ pub fn branch_points(tree: Tree, node: Node) -> List<Int> {
   points
 }
 
+proof fn numbers_rise(tree: Tree, node: Node, lower: Node) {
+  decreases node
+  claim if is_at_or_below(tree, node, lower) {
+    every step in 0..tree.size() {
+      if is_at_or_below(tree, node, step) { is_below(tree, lower, step) == (lower > step) }
+    }
+  }
+
+  if node < tree.size() and tree.parent(node) is some(parent) { numbers_rise(tree, parent, lower) }
+}
+
 fn path_flags(tree: Tree, node: Node) -> List<Bool> {
   require node < tree.size()
   claim result.size == tree.size()
@@ -42,6 +63,10 @@ fn path_flags(tree: Tree, node: Node) -> List<Bool> {
   var flags = List.filled(tree.size(), false), at = node
   loop {
     decreases at
+    invariant at < tree.size() == flags.size
+    invariant every other, flag in flags {
+      is_at_or_below(tree, node, other) == (flag or is_at_or_below(tree, at, other))
+    }
 
     flags[at] = true
     at = tree.parent(at) else return flags
@@ -59,15 +84,31 @@ pub fn groups_of(tree: Tree, node: Node) -> Map<Fact, Group> {
   var groups = Map<Fact, Group>(), at = node
   while tree.parent(at) is some(parent) {
     decreases at
-
-    for rated in tree.facts(parent) {
-      edit group =
-        groups.get_or_insert(rated.fact, Group { node: parent, stability: rated.stability })
-      if group.node == parent { group.stability = max(group.stability, rated.stability) }
+    invariant at < tree.size()
+    invariant every fact: Fact {
+      group_of(tree, node, fact) == (groups.get(fact)?.node else group_of(tree, at, fact))
     }
 
+    add_group(edit groups, parent, tree.facts(parent))
     at = parent
   }
 
   groups
+}
+
+// Makes a node the group for each of its facts that has none yet.
+fn add_group(edit groups: Map<Fact, Group>, node: Node, facts: [RatedFact]) {
+  claim every fact: Fact {
+    groups.get(fact)?.node
+      == if (old groups).has(fact) or not facts.any(rated => rated.fact == fact) {
+        (old groups).get(fact)?.node
+      } else {
+        node
+      }
+  }
+
+  for rated in facts {
+    edit group = groups.get_or_insert(rated.fact, Group { node, stability: rated.stability })
+    if group.node == node { group.stability = max(group.stability, rated.stability) }
+  }
 }

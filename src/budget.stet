@@ -2,8 +2,8 @@
 // that do the work, and not what the search says that it has spent.
 import ./cheapest
 import ./greedy
+import ./matching
 import ./sieve { Sieve }
-import ./tree { Tree }
 
 // A try adds a clue to a set, drops one from it, or takes another set from the queue.
 pub spec fn sets_tried() -> Int {
@@ -15,5 +15,5 @@ pub spec fn sets_tried() -> Int {
 // Testing a set against the whole tree is what takes the time.
 pub spec fn tree_scans() -> Int { Sieve.find_rival.calls.size }
 
-// Each pass over the tree, to see which nodes one clue is true of, starts with this call.
-pub spec fn tree_passes() -> Int { Tree.flags.calls.size }
+// Each pass over the tree, to see which nodes one clue is true of, is made by this call.
+pub spec fn tree_passes() -> Int { matching.clue_flags.calls.size }

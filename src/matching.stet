@@ -41,6 +41,7 @@ pub spec fn contains(tree: Tree, node: Int, fact: Fact) -> Bool {
 pub spec fn group_of(tree: Tree, node: Int, fact: Fact) -> Node? {
   decreases max(node, 0)
   claim if result is some(group) { is_below(tree, node, group) and tree.has(group, fact) }
+  claim (result is not none) == is_inside(tree, node, fact)
 
   if not 0 <= node < tree.size() { return none }
   parent = try tree.parent(node)
@@ -124,12 +125,53 @@ fn contains_flags(tree: Tree, fact: Fact) -> List<Bool> {
   has_fact = tree.flags(fact)
   var flags = List.filled(tree.size(), false)
   for node in reverse 0..tree.size() {
+    invariant flags.size == tree.size()
+    invariant every top, flag in flags {
+      flag == any child in node..tree.size() { passes_up(tree, child, top, fact) }
+    }
+
+    proof contains_through_a_child(tree, node, fact)
     if (has_fact[node] or flags[node]) and tree.parent(node) is some(parent) {
       flags[parent] = true
     }
   }
 
+  prove every node, flag in flags { flag == contains(tree, node, fact) } by {
+    contains_through_a_child(tree, node, fact)
+  }
+
   flags
+}
+
+spec fn passes_up(tree: Tree, child: Node, node: Int, fact: Fact) -> Bool {
+  child < tree.size()
+    and tree.parent(child) == node
+    and (tree.has(child, fact) or contains(tree, child, fact))
+}
+
+proof fn contains_through_a_child(tree: Tree, node: Node, fact: Fact) {
+  claim contains(tree, node, fact)
+    == any child in 0..tree.size() { passes_up(tree, child, node, fact) }
+
+  prove every holder in 0..tree.size() {
+    is_below(tree, holder, node) == is_below_a_child(tree, holder, node)
+  } by {
+    below_through_a_child(tree, holder, node)
+  }
+}
+
+spec fn is_below_a_child(tree: Tree, lower: Node, node: Node) -> Bool {
+  any child in 0..tree.size() {
+    tree.parent(child) == node and (lower == child or is_below(tree, lower, child))
+  }
+}
+
+proof fn below_through_a_child(tree: Tree, lower: Node, node: Node) {
+  require lower < tree.size()
+  decreases lower
+  claim is_below(tree, lower, node) == is_below_a_child(tree, lower, node)
+
+  if tree.parent(lower) is some(parent) { below_through_a_child(tree, parent, node) }
 }
 
 // Says for each node whether it has a group with the first fact, which contains the second.

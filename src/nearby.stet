@@ -1,8 +1,8 @@
 // What can be said about a node from what it contains, and from what its groups contain.
-import ./ancestry { branch_points, groups_of }
+import ./ancestry { branch_points, groups_of, is_at_or_below }
 import ./clue { Clue, Fact, Place, RatedClue, Stability }
 import ./evidence { stability_at }
-import ./matching { group_of, holds, is_below }
+import ./matching { contains, group_of, holds, is_below }
 import ./tree { Node, Tree }
 
 // The most nodes that may be below a node or a group, if a clue is to say what it contains.
@@ -27,28 +27,50 @@ pub spec fn is_redundant(tree: Tree, clue: Clue) -> Bool {
   clue.place is :in_group(name, value) and tree.holders_of(:named(name, value)).size == 1
 }
 
+spec fn is_nearby(tree: Tree, node: Int, clue: Clue, reach: Int) -> Bool {
+  clue.place is :below | :in_group(_, _)
+    and holds(tree, node, clue)
+    and is_in_reach(tree, node, clue, reach)
+    and not is_redundant(tree, clue)
+}
+
 // Returns every true clue that looks down the tree, is in reach and isn't redundant, from the
 // nearest place first.
 pub fn clues_nearby(tree: Tree, node: Node, reach: Reach) -> List<RatedClue> {
   require node < tree.size()
   claim every clue: Clue {
-    result.any(rated => rated.clue == clue)
-      == (clue.place is :below | :in_group(_, _)
-        and holds(tree, node, clue)
-        and is_in_reach(tree, node, clue, reach)
-        and not is_redundant(tree, clue))
+    result.any(rated => rated.clue == clue) == is_nearby(tree, node, clue, reach)
   }
 
   var clues = List<RatedClue>()
+  proof groups_are_not_empty(tree)
   if reach == 0 { return clues }
 
   points = branch_points(tree, node)
   highest = highest_in_reach(points, reach)
+  prove every step in 0..tree.size() {
+    if is_at_or_below(tree, node, step) { (step >= highest) == (count_below(tree, step) <= reach) }
+  } by {
+    counts_agree(tree, points, step)
+  }
+
   if node < highest { return clues }
 
   var top = node, contents = features_below(tree, points, node)
   add_clues(edit clues, :below, contents, at_most: 100)
-  for fact, group in groups_of(tree, node) {
+  groups = groups_of(tree, node)
+  for fact, group in groups {
+    invariant is_at_or_below(tree, node, top)
+    invariant every held: Fact {
+      contents.has(held) == (held is :named(_, _) and contains(tree, top, held))
+    }
+
+    invariant every clue: Clue {
+      clues.any(rated => rated.clue == clue)
+        == (is_nearby(tree, node, clue, reach)
+          and not (clue.place is :in_group(name, value) and _rest.has(:named(name, value))))
+    }
+
     if group.node < highest or tree.holders_of(fact).size == 1 { continue }
     :named(name, value) = fact else continue
 
@@ -64,15 +86,39 @@ pub fn clues_nearby(tree: Tree, node: Node, reach: Reach) -> List<RatedClue> {
   clues
 }
 
+proof fn groups_are_not_empty(tree: Tree) {
+  claim every other in 0..tree.size() {
+    every step in 0..tree.size() {
+      if is_below(tree, other, step) { count_below(tree, step) > 0 }
+    }
+  }
+}
+
+proof fn counts_agree(tree: Tree, points: [Int], step: Int) {
+  require points.size == tree.size()
+  require every other, point in points { is_below(tree, other, step) == (point >= step) }
+  claim points.count(point => point >= step) == count_below(tree, step)
+}
+
 // Returns the least number that a node on the path can have, if at most `reach` are below it.
 fn highest_in_reach(points: [Int], reach: Reach) -> Size {
+  require every point in points { point < points.size }
+  claim every step in 0..points.size {
+    (step >= result) == (points.count(point => point >= step) <= reach)
+  }
+
   var branches = List.filled(points.size, 0)
-  for point in points {
+  for done, point in points {
+    invariant branches.size == points.size
+    invariant every step, count in branches { count == points[..done].count(each => each == step) }
+
     if point >= 0 { branches[point] += 1 }
   }
 
   var below = 0
   for step in reverse 0..points.size {
+    invariant below == points.count(point => point >= step) and below <= reach
+
     below += branches[step]
     if below > reach { return step + 1 }
   }
@@ -82,6 +128,13 @@ fn highest_in_reach(points: [Int], reach: Reach) -> Size {
 
 // Returns the named features that are below a node on the path, each with its best rating.
 fn features_below(tree: Tree, points: [Int], step: Node) -> Map<Fact, Stability> {
+  require points.size == tree.size()
+  claim every fact: Fact {
+    result.has(fact)
+      == (fact is :named(_, _)
+        and any node, point in points { point >= step and tree.has(node, fact) })
+  }
+
   var features = Map<Fact, Stability>()
   for node, point in points {
     if point < step { continue }
@@ -101,8 +154,25 @@ fn add_clues(
   features: Map<Fact, Stability>,
   at_most: Stability,
 ) {
+  require every fact, _ in features { fact is :named(_, _) }
+  claim every clue: Clue {
+    clues.any(rated => rated.clue == clue)
+      == ((old clues).any(rated => rated.clue == clue)
+        or (clue.place == place and features.has(clue.fact)))
+  }
+
   for fact, stability in features {
     clue = Clue { place, fact }
     clues.push(RatedClue { clue, stability: stability_at(place, min(stability, at_most)) })
+  }
+}
+
+// Nothing is lost by leaving a redundant clue out.
+pub proof fn inside_will_do(tree: Tree, node: Node, other: Int, clue: Clue) {
+  claim if is_redundant(tree, clue)
+      and holds(tree, node, clue)
+      and clue.place is :in_group(name, value) {
+    holds(tree, other, clue)
+      == holds(tree, other, Clue { place: :any_ancestor, fact: :named(name, value) })
   }
 }

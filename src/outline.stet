@@ -3,7 +3,8 @@
 // only here for proved.stet.
 import ./address { Address }
 import ./clue { Clue, Fact }
-import ./matching { fits, holds, is_inside }
+import ./matching { fits, group_of, holds, is_below, is_inside }
+import ./nearby { count_below, is_in_reach }
 import ./tree { Feature, Node, RatedFact, Tree, is_given }
 
 pub data Item { parent: Node?, features: List<Feature> }
@@ -97,6 +98,14 @@ pub fn Outline.tree(self) -> Tree {
     every clue: Clue { holds(result, node, clue) == @is_true(node, clue) }
   }
 
+  claim every node in 0..@items.size {
+    every clue: Clue {
+      every reach: Int {
+        is_in_reach(result, node, clue, reach) == @is_in_reach(node, clue, reach)
+      }
+    }
+  }
+
   var built = Tree.new()
   for at, item in @items {
     invariant built.size() == at and is_copied(self, built)
@@ -112,6 +121,11 @@ pub fn Outline.tree(self) -> Tree {
     every clue: Clue { holds(built, node, clue) == @is_true(node, clue) }
   } by {
     clue_agrees(self, built, node, clue)
+  }
+
+  proof shapes_agree(self, built)
+  prove every node in 0..@items.size { count_below(built, node) == @count_below(node) } by {
+    counts_agree(self, built, node)
   }
 
   built
@@ -156,16 +170,44 @@ proof fn facts_agree(outline: Outline, tree: Tree, node: Node) {
 }
 
 proof fn clue_agrees(outline: Outline, tree: Tree, node: Node, clue: Clue) {
-  require node < tree.size() and is_copied(outline, tree)
+  require node < tree.size() == outline.items.size and is_copied(outline, tree)
   decreases node
   claim holds(tree, node, clue) == outline.is_true(node, clue)
 
+  shapes_agree(outline, tree)
   if tree.parent(node) is some(parent) {
     match clue.place {
       :up(0) => {}
       :up(levels) => clue_agrees(outline, tree, parent, Clue { ..clue, place: :up(levels - 1) })
-      :any_ancestor | :in_group(_, _) => clue_agrees(outline, tree, parent, clue)
-      :below => {}
+      :any_ancestor => clue_agrees(outline, tree, parent, clue)
+      :below | :in_group(_, _) => {}
     }
   }
+}
+
+spec fn has_same_ancestors(outline: Outline, tree: Tree, node: Node) -> Bool {
+  (every top: Int { is_below(tree, node, top) == outline.descends(node, top) })
+    and every fact: Fact { group_of(tree, node, fact) == outline.group_of(node, fact) }
+}
+
+proof fn shapes_agree(outline: Outline, tree: Tree) {
+  require is_copied(outline, tree)
+  claim every node in 0..tree.size() { has_same_ancestors(outline, tree, node) } by {
+    ancestors_agree(outline, tree, node)
+  }
+}
+
+proof fn ancestors_agree(outline: Outline, tree: Tree, node: Node) {
+  require node < tree.size() and is_copied(outline, tree)
+  decreases node
+  claim has_same_ancestors(outline, tree, node)
+
+  if tree.parent(node) is some(parent) { ancestors_agree(outline, tree, parent) }
+}
+
+proof fn counts_agree(outline: Outline, tree: Tree, node: Node) {
+  require tree.size() == outline.items.size and is_copied(outline, tree)
+  claim count_below(tree, node) == outline.count_below(node)
+
+  shapes_agree(outline, tree)
 }

@@ -6,8 +6,8 @@ import ./clue { Clue, Fact, Place, RatedClue, Stability }
 import ./evidence { clues_about }
 import ./greedy { is_solution }
 import ./matching { fits, holds }
-import ./nearby { Reach, clues_nearby, is_in_reach, is_redundant }
-import ./sieve { has_rival }
+import ./nearby { Reach, clues_nearby, inside_will_do, is_in_reach, is_redundant }
+import ./sieve { has_rival, is_rival }
 import ./tree { Node, Tree }
 
 pub type Count = Int where it >= 1
@@ -264,6 +264,10 @@ fn solve_with(tree: Tree, target: Node, reach: Reach, vocabulary: Vocabulary) ->
     nodes_differ(tree, target, other)
   }
 
+  if vocabulary is :depth {
+    proof rival_is_a_twin(tree, target, reach, pool)
+  }
+
   chosen = try greedy.solve(tree, target, pool)
   Start { tree, target, pool, chosen }
 }
@@ -285,7 +289,13 @@ fn pool_of(tree: Tree, target: Node, reach: Reach, vocabulary: Vocabulary) -> Li
   }
 
   var pool = List<RatedClue>()
-  for clue, stability in clues_about(tree, target) {
+  upward = clues_about(tree, target)
+  for clue, stability in upward {
+    invariant every other: Clue {
+      pool.any(rated => rated.clue == other)
+        == (upward.has(other) and allows(vocabulary, other.fact) and not _rest.has(other))
+    }
+
     if allows(vocabulary, clue.fact) { pool.push(RatedClue { clue, stability }) }
   }
 
@@ -317,6 +327,31 @@ proof fn no_rival_means_unique(tree: Tree, target: Node, enough: [RatedClue], cl
   require not has_rival(tree, target, enough) and fits(tree, target, clues)
   require every rated in enough { clues.has(rated.clue) }
   claim singles_out(tree, target, clues)
+}
+
+proof fn rival_is_a_twin(tree: Tree, target: Node, reach: Int, pool: [RatedClue]) {
+  require every clue: Clue {
+    if is_usable(tree, target, clue, reach)
+        and allows(:depth, clue.fact)
+        and not is_redundant(tree, clue) {
+      pool.any(rated => rated.clue == clue)
+    }
+  }
+
+  claim if has_rival(tree, target, pool) { has_twin(tree, target, reach) }
+
+  prove every rival in 0..tree.size() {
+    every clue: Clue {
+      if is_rival(tree, target, pool, rival)
+          and clue.fact is not :position(_)
+          and is_usable(tree, target, clue, reach) {
+        holds(tree, rival, clue)
+      }
+    }
+  } by {
+    inside_will_do(tree, target, target, clue)
+    inside_will_do(tree, target, rival, clue)
+  }
 }
 
 proof fn has_a_root(tree: Tree, node: Node) {
