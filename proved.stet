@@ -3,7 +3,7 @@ import json
 import ./landmark { Address, Clue, Node, Options, Outcome, Tree, describe, find }
 import ./src/matching { fits }
 import ./src/nearby { is_in_reach }
-import ./src/outline { Outline }
+import ./src/outline { Outline, order_is_ignored }
 import ./src/search { are_independent, has_twin, singles_out, uses_position }
 import ./src/vote { leads, votes_for }
 
@@ -54,6 +54,26 @@ pub proof fn my_tie_is_ambiguous(mine: Outline, address: Address, one: Node, oth
     }
 
     prove leads(tree, one, address) and leads(tree, other, address)
+  }
+}
+
+pub proof fn reordering_siblings_changes_no_match(
+  mine: Outline,
+  reordered: Outline,
+  moved: [Node],
+  clues: [Clue],
+  node: Node,
+) {
+  require mine.is_reordered_as(reordered, moved) and node < moved.size and not uses_position(clues)
+
+  claim if mine.tree() returns before and reordered.tree() returns after {
+    fits(before, node, clues) == fits(after, moved[node], clues)
+  }
+
+  prove every clue in clues {
+    mine.is_true(node, clue) == reordered.is_true(moved[node], clue)
+  } by {
+    order_is_ignored(mine, reordered, moved, node, clue)
   }
 }
 

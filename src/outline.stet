@@ -90,6 +90,22 @@ spec fn Outline.has(self, node: Int, fact: Fact) -> Bool {
   }
 }
 
+// Whether `other` has the same nodes, each with its own features and parent, in any order among
+// their siblings. `moved` has each node's number there.
+pub spec fn Outline.is_reordered_as(self, other: Outline, moved: [Node]) -> Bool {
+  other.items.size == @items.size == moved.size
+    and (every node in 0..moved.size { moved[node] < moved.size and moved.has(node) })
+    and (every node in 0..moved.size {
+      every earlier in 0..node { moved[earlier] != moved[node] }
+    })
+    and every node, item in @items {
+      other.items[moved[node]].features == item.features
+        and other.items[moved[node]].parent == moved_to(item.parent, moved)
+    }
+}
+
+spec fn moved_to(node: Node?, moved: [Node]) -> Node? { moved.get(try node) }
+
 // Adds each item to a new tree, as a caller would.
 pub fn Outline.tree(self) -> Tree {
   claim never panics
@@ -210,4 +226,68 @@ proof fn counts_agree(outline: Outline, tree: Tree, node: Node) {
   claim count_below(tree, node) == outline.count_below(node)
 
   shapes_agree(outline, tree)
+}
+
+pub proof fn order_is_ignored(
+  mine: Outline,
+  other: Outline,
+  moved: [Node],
+  node: Node,
+  clue: Clue,
+) {
+  require mine.is_reordered_as(other, moved) and node < moved.size
+  claim clue.fact is :position(_) or mine.is_true(node, clue) == other.is_true(moved[node], clue)
+
+  match clue.place {
+    :up(levels) => ancestors_move(mine, other, moved, node, levels, clue.fact)
+    :any_ancestor => ancestors_move(mine, other, moved, node, 0, clue.fact)
+    :below => contents_move(mine, other, moved, node, clue.fact)
+    :in_group(name, value) => {
+      ancestors_move(mine, other, moved, node, 0, :named(name, value))
+      if mine.group_of(node, :named(name, value)) is some(group) {
+        contents_move(mine, other, moved, group, clue.fact)
+      }
+    }
+  }
+}
+
+proof fn ancestors_move(
+  mine: Outline,
+  other: Outline,
+  moved: [Node],
+  node: Node,
+  levels: Size,
+  fact: Fact,
+) {
+  require mine.is_reordered_as(other, moved) and node < moved.size
+  decreases node
+  claim if mine.group_of(node, fact) is some(group) { group < node }
+  claim if fact is not :position(_) {
+    mine.is_below(node, levels, fact) == other.is_below(moved[node], levels, fact)
+      and mine.is_within(node, fact) == other.is_within(moved[node], fact)
+      and moved_to(mine.group_of(node, fact), moved) == other.group_of(moved[node], fact)
+  }
+
+  if mine.items[node].parent is some(parent) {
+    ancestors_move(mine, other, moved, parent, max(levels - 1, 0), fact)
+  }
+}
+
+proof fn contents_move(mine: Outline, other: Outline, moved: [Node], node: Node, fact: Fact) {
+  require mine.is_reordered_as(other, moved) and node < moved.size
+  claim fact is :position(_) or mine.contains(node, fact) == other.contains(moved[node], fact)
+
+  prove every holder in 0..moved.size {
+    mine.descends(holder, node) == other.descends(moved[holder], moved[node])
+  } by {
+    descent_moves(mine, other, moved, holder, node)
+  }
+}
+
+proof fn descent_moves(mine: Outline, other: Outline, moved: [Node], node: Node, top: Node) {
+  require mine.is_reordered_as(other, moved) and node < moved.size and top < moved.size
+  decreases node
+  claim mine.descends(node, top) == other.descends(moved[node], moved[top])
+
+  if mine.items[node].parent is some(parent) { descent_moves(mine, other, moved, parent, top) }
 }

@@ -318,3 +318,31 @@ test "the vote on a changed tree agrees with a count by hand" (seed: u32) {
     expect landmark.find(tree_of(later), address) == election(world_of(later), address)
   }
 }
+
+// Adds the nodes in a random order, each after its parent. It also returns where each one went.
+fn reordered(nodes: [Plain], edit rng: random.Rng) -> (List<Plain>, List<Size>) {
+  var order: List<Size> = List.filled_by(nodes.size, node => node)
+  rng.shuffle(edit order)
+  order.sort_by(node => ancestors(nodes, node).size)
+
+  var moved: List<Size> = List.filled(nodes.size, 0)
+  for at, node in order { moved[node] = at }
+  later =
+    order.map(node => Plain { ..nodes[node], parent: nodes[node].parent.map(at => moved[at]) })
+  (later, moved)
+}
+
+test "an address without positions keeps all of its votes when siblings are reordered" (seed: u32) {
+  var rng = random.new(seed)
+  nodes = random_nodes(edit rng, 1 + rng.below(14))
+  (later, moved) = reordered(nodes, edit rng)
+  for node in 0..nodes.size {
+    options = Options { budget: 50, reach: random_reach(edit rng) }
+    address = landmark.describe(tree_of(nodes), node, options)
+    if address.descriptions.any(each => each.clues.any(is_position)) { continue }
+
+    votes = address.descriptions.sum(each => each.weight)
+    expect landmark.find(tree_of(later), address)
+      == :found(Match { node: moved[node], votes, out_of: votes })
+  }
+}
