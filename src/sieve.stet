@@ -81,6 +81,9 @@ pub fn Sieve.change_to(edit self, clues: [RatedClue]) {
   }
 
   while @clues.size > same { @remove(@clues.size - 1) }
+
+  // Without this step, the proof takes most of a minute.
+  prove @clues == clues[..@clues.size] and tree_passes() <= @clues.size
   for rated in clues[@clues.size..] { @push(rated) }
 }
 
