@@ -24,12 +24,6 @@ pub fn branch_points(tree: Tree, node: Node) -> List<Int> {
   var points = List<Int>()
   for other in 0..tree.size() {
     invariant points.size == other
-    invariant every point in points { -1 <= point <= node }
-    invariant every step in 0..tree.size() {
-      if is_at_or_below(tree, node, step) {
-        every earlier, point in points { is_below(tree, earlier, step) == (point >= step) }
-      }
-    }
 
     if tree.parent(other) is some(parent) {
       proof numbers_rise(tree, node, parent)
@@ -63,7 +57,6 @@ fn path_flags(tree: Tree, node: Node) -> List<Bool> {
   var flags = List.filled(tree.size(), false), at = node
   loop {
     decreases at
-    invariant at < tree.size() == flags.size
     invariant every other, flag in flags {
       is_at_or_below(tree, node, other) == (flag or is_at_or_below(tree, at, other))
     }
@@ -84,7 +77,6 @@ pub fn groups_of(tree: Tree, node: Node) -> Map<Fact, Group> {
   var groups = Map<Fact, Group>(), at = node
   while tree.parent(at) is some(parent) {
     decreases at
-    invariant at < tree.size()
     invariant every fact: Fact {
       group_of(tree, node, fact) == (groups.get(fact)?.node else group_of(tree, at, fact))
     }

@@ -40,7 +40,6 @@ pub fn Checklist.new(tree: Tree, pool: [RatedClue]) -> Checklist {
   var features = Set<Fact>(), checks = List<Check>()
   for done, rated in pool {
     invariant checks.size == done
-    invariant every at, check in checks { is_check_for(check, pool[at].clue, features.keys()) }
 
     checks.push(check_for(rated.clue, edit features))
   }

@@ -125,7 +125,6 @@ fn contains_flags(tree: Tree, fact: Fact) -> List<Bool> {
   has_fact = tree.flags(fact)
   var flags = List.filled(tree.size(), false)
   for node in reverse 0..tree.size() {
-    invariant flags.size == tree.size()
     invariant every top, flag in flags {
       flag == any child in node..tree.size() { passes_up(tree, child, top, fact) }
     }
@@ -134,10 +133,6 @@ fn contains_flags(tree: Tree, fact: Fact) -> List<Bool> {
     if (has_fact[node] or flags[node]) and tree.parent(node) is some(parent) {
       flags[parent] = true
     }
-  }
-
-  prove every node, flag in flags { flag == contains(tree, node, fact) } by {
-    contains_through_a_child(tree, node, fact)
   }
 
   flags

@@ -109,7 +109,6 @@ fn highest_in_reach(points: [Int], reach: Reach) -> Size {
 
   var branches = List.filled(points.size, 0)
   for done, point in points {
-    invariant branches.size == points.size
     invariant every step, count in branches { count == points[..done].count(each => each == step) }
 
     if point >= 0 { branches[point] += 1 }

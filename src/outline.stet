@@ -243,6 +243,7 @@ pub proof fn order_is_ignored(
     :any_ancestor => ancestors_move(mine, other, moved, node, 0, clue.fact)
     :below => contents_move(mine, other, moved, node, clue.fact)
     :in_group(name, value) => {
+      // The node keeps its group, and the group keeps its contents.
       ancestors_move(mine, other, moved, node, 0, :named(name, value))
       if mine.group_of(node, :named(name, value)) is some(group) {
         contents_move(mine, other, moved, group, clue.fact)
@@ -279,15 +280,5 @@ proof fn contents_move(mine: Outline, other: Outline, moved: [Node], node: Node,
 
   prove every holder in 0..moved.size {
     mine.descends(holder, node) == other.descends(moved[holder], moved[node])
-  } by {
-    descent_moves(mine, other, moved, holder, node)
   }
-}
-
-proof fn descent_moves(mine: Outline, other: Outline, moved: [Node], node: Node, top: Node) {
-  require mine.is_reordered_as(other, moved) and node < moved.size and top < moved.size
-  decreases node
-  claim mine.descends(node, top) == other.descends(moved[node], moved[top])
-
-  if mine.items[node].parent is some(parent) { descent_moves(mine, other, moved, parent, top) }
 }

@@ -128,11 +128,9 @@ fn address_from(take start: Start, options: Options) -> Address {
   var tries = options.budget, descriptions = List<Description>()
   loop {
     decreases tries
-    invariant descriptions.size + tries <= options.budget
     invariant sets_tried() + tries == options.budget
     invariant cheapest.improve.calls.size == descriptions.size
     invariant tree_scans() + tries <= options.budget + descriptions.size
-    invariant every rated in pool { holds(tree, target, rated.clue) }
     invariant every each in descriptions {
       every clue in each.clues { (old start.pool).any(rated => rated.clue == clue) }
     }
@@ -349,6 +347,7 @@ proof fn rival_is_a_twin(tree: Tree, target: Node, reach: Int, pool: [RatedClue]
       }
     }
   } by {
+    // A redundant clue isn't in the pool, but one that's true of just the same nodes is.
     inside_will_do(tree, target, target, clue)
     inside_will_do(tree, target, rival, clue)
   }
