@@ -128,6 +128,9 @@ fn address_from(take start: Start, options: Options) -> Address {
   var tries = options.budget, descriptions = List<Description>()
   loop {
     decreases tries
+
+    // Every description after the first costs a try. Without this, the proof takes over a minute.
+    invariant descriptions.size + tries <= options.budget
     invariant sets_tried() + tries == options.budget
     invariant cheapest.improve.calls.size == descriptions.size
     invariant tree_scans() + tries <= options.budget + descriptions.size
