@@ -26,6 +26,8 @@ None.
 - Those two clues are about named features only, and count as names. They're never added as guards, and don't call for any.
 - `contains` is chosen only if at most `reach` nodes are below the node, and a group clue only if at most that many are below the group. With a reach of 0, neither is.
 - `contains` has 9/10 of the best rating that its feature has below the node. A group clue has 9/10 of the group's own rating or of the best one below the group, whichever is lower. Both round up.
+- A group clue isn't chosen if only one node has its first feature, since `inside` that feature does as well.
+- A saved address is refused as damaged if it says that a node or a group contains a position or a root.
 - A clue about any ancestor has 9/10 of its feature's stability, and one about the ancestor n levels up has 1/(n + 1) of it. Both round up. Depth is rated 1.
 - A clue of stability s costs 1 + 100 × (100 − s) / s, and a description costs the sum of its clues.
 - A node may have several features of one name. A feature is its name and its value, compared exactly. If it's listed twice, or several ancestors have it, its best rating counts.

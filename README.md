@@ -1,7 +1,7 @@
 # landmark
 Durable addresses for the nodes of any tree. `describe` writes a few short, independent descriptions of a node, from the features that are likeliest to last. `find` lets them vote on a later version of the tree, and answers with a match, an ambiguity or a loss. It's for test recorders, annotation tools and whatever else points into a tree that will be rebuilt tomorrow.
 
-Add it to a program with `stet add DIR tools/landmark`, where DIR is this folder. On a machine with nothing cached, checking it takes about ten seconds, and your `stet prove` proves none of its claims again. The exception is a claim of your own that relies on one of them, which can take a minute the first time.
+Add it to a program with `stet add DIR tools/landmark`, where DIR is this folder. On a machine with nothing cached, checking it takes ten to fifteen seconds, and your `stet prove` proves none of its claims again. The exception is a claim of your own that relies on one of them, which can take a minute the first time.
 
 ```stet
 import json
@@ -44,33 +44,70 @@ demo/main.stet copies a program's own tree type into a `Tree`, and shows all thr
 A feature is `:named(name, value, stability)` or `:position(stability)`. Think of stability as the chance, in percent, that it's the same next time. The tree counts sibling positions itself, and rates them 1 unless you say otherwise. Don't pass a position as a named feature, or it won't be held back as a last resort.
 
 ## How it chooses
-A description is a list of clues that must all be true. A clue is about the node (`tag="button"`), any of its ancestors (`inside id="cart"`), or a particular one (`child of tag="li"`, `2 levels below a root`). Named features are used if they can single out the node, then depth, and only then sibling position. A description by depth or position is also given the node's most stable name and an ancestor's, as a guard against a wrong match. Each is added only if its clue is rated 50 or more, which takes 55 for an ancestor's feature.
+A description is a list of clues that must all be true. A clue is about the node (`tag="button"`), any of its ancestors (`inside id="cart"`), a particular one (`child of tag="li"`, `2 levels below a root`), or what the node or its group contains. Named features are used if they can single out the node, then depth, and only then sibling position. A description by depth or position is also given the node's most stable name and an ancestor's, as a guard against a wrong match. Each is added only if its clue is rated 50 or more, which takes 55 for an ancestor's feature.
 
-A clue costs more the less stable it is. The search takes the cheapest description that it can find, sets its features aside, and goes again. `Options { max_descriptions: 3, budget: 2_000 }` are the defaults. The budget counts the sets of clues that are tried. A first, rough description is free, so a budget of 0 still gives an address.
+A clue costs more the less stable it is. The search takes the cheapest description that it can find, sets its features aside, and goes again. `Options { max_descriptions: 3, budget: 2_000, reach: 100 }` are the defaults. The budget counts the sets of clues that are tried. A first, rough description is free, so a budget of 0 still gives an address.
 
+## What a node contains, and what's beside it
+In this cart, `tag` is rated 90 and `text` 70. The buttons are all alike, and so are the rows.
+
+```text
+table
+  tr
+    td  text="Tea"
+    td
+      button
+  tr                  tag="tr", contains text="Milk" (63)
+    td  text="Milk"
+    td
+      button          tag="button", in the tag="tr" that contains text="Milk" (63)
+  tr
+    td  text="Jam"
+    td
+      button
+```
+
+Those two addresses still find Milk's row and its button after rows are added or reordered.
+
+- `contains text="Milk"` is true of a node if some node below it, at any depth, has that feature. It has 9/10 of the feature's rating.
+- `in the tag="tr" that contains text="Milk"` is about the node's *group*, which is its nearest ancestor with `tag="tr"`. It's true if some node below the group has the text. It has 9/10 of the lower of the two ratings, and uses up both features.
+
+Both clues count as names, and neither is added as a guard. What a whole page contains says little about one node, so they're chosen only if the node or the group has at most `reach` nodes below it. That never changes what a clue means, so a row that has grown since is still found. With a reach of 0, neither is chosen. Earlier versions of this package can't read an address that has one.
+
+There are two limits:
+- **A new wrapper that has the group's feature becomes the group,** which breaks the clue. An input that's `in the tag="div" that contains text="City"` no longer fits once it's wrapped in a `div` of its own.
+- **Labels and inputs that share one parent still need positions,** since every input then has the same group.
+
+## How it finds
 In the vote, a description gives its weight, which is the stability of its weakest clue, to every node that it matches. Any lead wins. **So a match can be wrong,** as when your node is deleted and another takes its label. Where that would be costly, ask for a majority: `:found(winner) if winner.votes * 2 > winner.out_of`. That doesn't help if the address relies on position, since the sibling that moves into your node's place can get every vote.
 
 In the simulated redesign in tests/durability.tests, 600 nodes fare like this:
 
 | | Right | Wrong | Ambiguous | Lost or refused |
 |-|-:|-:|-:|-:|
-| One description | 407 | 10 | 37 | 146 |
-| The defaults | 492 | 16 | 22 | 70 |
-| The defaults, and a majority | 435 | 5 | 22 | 138 |
+| One description | 402 | 17 | 54 | 127 |
+| The defaults | 507 | 22 | 22 | 49 |
+| The defaults, and a majority | 452 | 3 | 22 | 123 |
+| A reach of 0 | 492 | 16 | 22 | 70 |
 
-`describe` takes a few milliseconds on a page of 5,000 nodes, a few tenths of a second on 100,000, and a few seconds on a million. A tree of long chains takes up to ten times as long. `find` takes about a tenth of a second on a million nodes.
+## Speed
+With the defaults, `describe` takes about 5 ms on a page of 5,000 nodes, and under 1 ms on a cart of that size. The slowest such page in test/small_pages.stet, whose wrappers are nested 100 deep, takes about 35 ms. It takes a few tenths of a second on 100,000 nodes, and a few seconds on a million. A tree of long chains takes up to ten times as long, and one whose nodes need 15 or more clues up to four times. `find` takes about a tenth of a second on a million nodes.
 
-The exception is a long chain of like nodes with an odd one in it, where a description by names can need a clue for each level. The time then grows with the square of the depth, whatever the budget: `describe` takes about a second at 2,000 levels, and 25 seconds at 10,000.
+There's a group clue for each pair of an ancestor's feature and one below it, so time and memory can grow with the square of the reach, or of the number of features on a node. On a varied page of 100,000 nodes, a reach that covers it all takes half a second.
+
+The slowest case is a long chain of like nodes with an odd one in it, where a description by names can need a clue for each level. The time then grows with the square of the depth, whatever the budget: `describe` takes about a second at 2,000 levels, and 25 seconds at 10,000.
 
 ## What's proved
-These hold for every tree and budget. The claims are in proved.stet, and on the functions named below.
+These hold for every tree, budget and reach. The claims are in proved.stet, and on the functions named below.
 
 **Your tree.** `add` records the parent, features and ratings that you give it, and nothing else but the node's position, which is the number of its earlier siblings, and whether it's a root. It leaves the earlier nodes as they were. So a clue is true in a `Tree` exactly when it's true of the parents and features that you gave (src/outline.stet), and what follows is about your own tree.
 
 **Addresses and votes.**
 - Each description matches its node and no other, in the tree that it was made from. In that tree, `find` gives the node back with all of the votes.
-- Sibling position is used only if no list of clues without it singles out the node. That means the positions that the tree counts, and not one that you pass as a named feature.
-- No two descriptions in an address mention the same feature.
+- Sibling position is used only if no list of clues without it, of those that the reach allows, singles out the node. That means the positions that the tree counts, and not one that you pass as a named feature.
+- No two descriptions in an address mention the same feature. A group clue mentions both of its own.
+- No description says what a node or a group contains if more than `reach` nodes are below it (`describe` in src/search.stet).
+- Reordering siblings, anywhere in a tree, never changes which nodes fit a description that has no position in it.
 - No clue that's rated under 50 is added to those that the search picks (`address_from` in src/search.stet). That the search picks no more than it needs, and that clues get the right ratings, is only tested.
 - A tie for the most votes is reported as ambiguous, with exactly the nodes that tied.
 - A match has more votes than any other node. A node is lost exactly when no description matches anything.
@@ -85,11 +122,11 @@ These hold for every tree and budget. The claims are in proved.stet, and on the 
 
 **Only tested,** mostly against a plain model:
 - If the budget allows, each description is the cheapest that's left, apart from the names that are added to one by depth or position. An address then has fewer descriptions than you asked for only if there are no more.
-- Depth is used only if names won't do, and a description by depth or position also has the most stable names, if they're rated 50 or more.
-- The clues' ratings and costs, and so the weights. Two steps are proved, the rounding of an ancestor's rating and that a description weighs as much as its weakest clue, but not that the right ratings reach them.
-- The saved form is the same as in earlier versions, and damaged JSON is refused.
+- Depth is used only if names won't do, the two clues about contents included. Those are never added as guards, and a description by depth or position also has the most stable names, if they're rated 50 or more.
+- The clues' ratings and costs, and so the weights. Two steps are proved, the rounding of a rating that comes from another node and that a description weighs as much as its weakest clue, but not that the right ratings reach them.
+- An address without clues about contents is saved as in earlier versions, and damaged JSON is refused.
 - How well addresses survive a redesign.
-- Chains of like nodes need only a few clues, and a description of 1,000 clues takes seconds at most. The other times above are only measured.
+- Chains of like nodes need only a few clues, and a description of 1,000 clues takes seconds at most. One on a page of 5,000 takes under 250 ms, which allows for a busy machine. The other times above are only measured.
 - A program made from the example above proves none of this package's claims, even if it has an unrelated one of its own, and its first `stet prove` is quick (test/importer.sh).
 
 **Checked at run time:** `add` and `describe` panic if the tree has no node of the number that you pass. They can't tell that a number came from another tree.
