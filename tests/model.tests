@@ -141,14 +141,19 @@ fn election(world: World, address: Address) -> Outcome {
 
 fn price(truth: Truth) -> Int { 10_000 / truth.rating - 99 }
 
-// Tries every way to extend `chosen` with some of `rest`, for less than `limit`.
-fn has_cheaper(world: World, chosen: [Clue], rest: [Truth], limit: Int) -> Bool {
-  if limit <= 0 { return false }
-  if chosen.size > 0 and matched(world, chosen).size == 1 { return true }
-  if matched(world, chosen + rest.map(truth => truth.clue)).size > 1 { return false }
-  for at, truth in rest {
-    if has_cheaper(world, chosen + [truth.clue], rest[at + 1..], limit - price(truth)) {
-      return true
+// Whether some of the clues match just one node, for less than `limit`. It tries every set of them,
+// but of those that match the same nodes, it only goes on with the cheapest.
+fn has_cheaper(world: World, pool: [Truth], limit: Int) -> Bool {
+  var cheapest = Map.of_pairs([(matched(world, []), 0)])
+  for truth in pool {
+    fitting = matched(world, [truth.clue])
+    for before in cheapest.entry_list() {
+      total = before.value + price(truth)
+      if total >= limit { continue }
+      nodes = before.key.filter(node => fitting.has(node))
+      if nodes.size == 1 { return true }
+      edit best = cheapest.get_or_insert(nodes, total)
+      best = min(best, total)
     }
   }
 
@@ -198,7 +203,8 @@ test "with enough budget, no description by names is cheaper than the first" (se
 
     expect used.size == first.clues.size
     expect used.map(truth => truth.rating).min() == first.weight
-    expect not has_cheaper(world, [], names, used.sum(price))
+    expect not has_cheaper(world, names, used.sum(price))
+    expect has_cheaper(world, names, used.sum(price) + 1)
   }
 }
 
@@ -279,7 +285,7 @@ test "with enough budget, each description is the cheapest that's left, until no
     expect made.size == options.max_descriptions or not is_unique(world, left)
     for choice in made {
       expect cores(choice).any(core => {
-        is_unique(world, core) and not has_cheaper(world, [], choice.pool, core.sum(price))
+        is_unique(world, core) and not has_cheaper(world, choice.pool, core.sum(price))
       })
     }
   }
@@ -312,10 +318,11 @@ test "the vote on a changed tree agrees with a count by hand" (seed: u32) {
     if rng.below(4) > 0 { later[node] = nodes[node] }
   }
 
+  world = world_of(later)
   for node in 0..nodes.size {
     options = Options { budget: 50, reach: random_reach(edit rng) }
     address = landmark.describe(tree_of(nodes), node, options)
-    expect landmark.find(tree_of(later), address) == election(world_of(later), address)
+    expect landmark.find(tree_of(later), address) == election(world, address)
   }
 }
 
