@@ -129,8 +129,13 @@ fn address_from(take start: Start, options: Options) -> Address {
   loop {
     decreases tries
 
-    // Every description after the first costs a try. Without this, the proof takes over a minute.
-    invariant descriptions.size + tries <= options.budget
+    // There's room for another description, and every one after the first has cost a try.
+    invariant descriptions.size < options.max_descriptions
+      and descriptions.size + tries <= options.budget
+
+    // The next solution can stand in for the first.
+    invariant is_solution(tree, target, pool, solution)
+    invariant every rated in pool { holds(tree, target, rated.clue) }
     invariant sets_tried() + tries == options.budget
     invariant cheapest.improve.calls.size == descriptions.size
     invariant tree_scans() + tries <= options.budget + descriptions.size
