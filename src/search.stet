@@ -107,7 +107,8 @@ fn address_from(take start: Start, options: Options) -> Address {
   }
 
   claim are_independent(result.descriptions)
-  claim result.descriptions.size <= min(options.max_descriptions, options.budget + 1)
+  claim result.descriptions.size <= options.max_descriptions
+  claim result.descriptions.size <= options.budget + 1
   claim sets_tried() <= options.budget
   claim tree_scans() <= options.budget + result.descriptions.size
 
@@ -157,16 +158,21 @@ fn address_from(take start: Start, options: Options) -> Address {
     held_back = tries / 2
     var share: Size = tries - held_back
     best = cheapest.improve(tree, target, pool, solution, edit share)
+    prove held_back + share <= tries  // Making it cheaper never gains a try.
     tries = held_back + share
 
     chosen = anchored(best, pool)
     description = description_of(chosen)
     proof no_rival_means_unique(tree, target, best, description.clues)
     descriptions.push(description)
+
+    // The loop can end at two places from here on, and the count is the same at both.
+    prove descriptions.size <= options.max_descriptions and descriptions.size <= options.budget + 1
     if descriptions.size == options.max_descriptions { break }
 
     pool = independent_of(chosen, pool)
     solution = greedy.solve(tree, target, pool, max_clues: tries) else break
+    prove 0 < solution.size <= tries  // And another description costs at least one.
     tries -= solution.size
   }
 
