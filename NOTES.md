@@ -1,10 +1,13 @@
 # Notes
 
 ## Open questions about the spec
-None.
+Should `refresh` keep an address that my node still fits, but that breaks rule 1, 2 or 5 in the later tree? Its ticket says to keep any that the node fits, but also that the result counts as made from that tree, and it doesn't lift those rules. So they win, and the node is described again in just these cases:
+- Another node now fits one of the descriptions too (rule 1).
+- The address uses position, and the clues in reach can now single out the node without it (rule 2).
+- Two of its descriptions rely on the same feature, as they can in an address that was edited by hand (rule 5).
 
 ## Rules that always hold
-1. Every description matches my node, and no other, in the tree that it was made from.
+1. Every description matches my node, and no other, in the tree that it was made from. A refreshed address counts as made from the later tree, even if it was kept.
 2. Sibling position is used only if no other clue that the reach allows can tell my node from some other.
 3. A tied vote is reported as ambiguous, with every node that tied.
 4. A match has more votes than any other node, and my node is lost only if no description matches anything.
@@ -15,6 +18,7 @@ None.
 9. My first `stet prove` takes seconds, unless my own claims rely on the package's.
 10. Reordering siblings, anywhere in a tree, never changes which nodes fit a description that has no position in it.
 11. The reach limits which clues are chosen, and never what a clue means, in the first tree or in a later one.
+12. Refreshing a second time, with the same tree, node and options, changes nothing.
 
 ## Other rules
 - A description's vote weighs as much as its weakest clue. A tie is two or more nodes with the same, highest total.
@@ -38,3 +42,6 @@ None.
 - An address may have fewer descriptions than were asked for, if the features or the budget run out. Position and depth are never used just to get more.
 - A tree may be empty, or have several roots, which count as siblings.
 - The later tree's ratings play no part in a vote. Tied nodes are listed in the order that they were added.
+- `refresh` gives the saved address back exactly as it was if the node still fits every description, unless that would break rule 1, 2 or 5. Otherwise it gives just what `describe` does, with the same options.
+- Keeping an address isn't choosing one. The later tree's ratings, a cheaper description, `max_descriptions` and the budget make no difference, and a kept clue may be out of reach. The refresh's reach only decides whether a position is still needed.
+- `refresh` takes any node of the tree, whatever `find` would give, and panics on one that isn't there, as `describe` does. It takes no longer than about one find and one describe.
