@@ -11,6 +11,7 @@ import ./src/nearby
 import ./src/search
 import ./src/sieve
 import ./src/tree
+import ./src/upkeep
 import ./src/vote
 
 pub type Tree = tree.Tree
@@ -54,4 +55,12 @@ pub fn find(later: Tree, saved: Address) -> Outcome {
   claim never panics
 
   vote.find(later, saved)
+}
+
+// Returns the address to save for a node of a later tree. That's the saved one if it's still good,
+// and otherwise what `describe` gives.
+pub fn refresh(later: Tree, node: Node, saved: Address, options: Options = Options {}) -> Address {
+  require node < later.size()
+
+  upkeep.refresh(later, node, saved, options)
 }

@@ -1,0 +1,20 @@
+// Decides whether a saved address is still good, and replaces it if it isn't.
+import ./address { Address }
+import ./clue { Clue }
+import ./matching { nodes_fitting }
+import ./search { Options, describe }
+import ./tree { Node, Tree }
+
+// What's returned counts as made from this tree, so an address is kept only if it meets the rules
+// that a new one would.
+pub fn refresh(tree: Tree, target: Node, saved: Address, options: Options) -> Address {
+  require target < tree.size()
+
+  is_sound = saved.descriptions.all(each => is_only_match(tree, target, each.clues))
+  if is_sound { saved } else { describe(tree, target, options) }
+}
+
+fn is_only_match(tree: Tree, target: Node, clues: [Clue]) -> Bool {
+  fitting = nodes_fitting(tree, clues)
+  fitting.has(target) and fitting.all(node => node == target)
+}
