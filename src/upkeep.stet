@@ -11,7 +11,15 @@ pub fn refresh(tree: Tree, target: Node, saved: Address, options: Options) -> Ad
   require target < tree.size()
 
   is_sound = saved.descriptions.all(each => is_only_match(tree, target, each.clues))
-  if is_sound { saved } else { describe(tree, target, options) }
+  if is_sound and not relies_on_position(saved) { return saved }
+
+  // Position is a last resort, so it may stay only if describing can't do without it either.
+  fresh = describe(tree, target, options)
+  if is_sound and relies_on_position(fresh) { saved } else { fresh }
+}
+
+fn relies_on_position(address: Address) -> Bool {
+  address.descriptions.any(each => each.clues.any(clue => clue.fact is :position(_)))
 }
 
 fn is_only_match(tree: Tree, target: Node, clues: [Clue]) -> Bool {

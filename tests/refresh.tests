@@ -145,3 +145,40 @@ test "an address by position is kept until its node moves" {
   expect "{landmark.refresh(form(["Title", "Name", "City"]), 6, saved)}"
     == `position 5, tag="input", inside tag="form" (1)`
 }
+
+test "an address by position is replaced once a name can single out its node" {
+  var later = form(["Name"])
+  later.add(0, [tag("label"), text("City")])
+  later.add(0, [tag("input"), :named("id", "r5", 1)])
+  saved = landmark.describe(form(), 4)
+  expect "{landmark.refresh(later, 4, saved)}" == `id="r5" (1)`
+  expect "{landmark.refresh(later, 4, saved, Options { budget: 0 })}" == `tag="input", id="r5" (1)`
+}
+
+test "the refresh's own reach decides whether a position is still needed" {
+  saved = landmark.describe(cart(), button(1), Options { reach: 0 })
+  expect "{saved}" == `tag="button", 2 levels below position 1, inside tag="td" (1)`
+  expect landmark.refresh(cart(), button(1), saved, Options { reach: 2 }) == saved
+  expect "{landmark.refresh(cart(), button(1), saved, Options { reach: 3 })}"
+    == `tag="button", in the tag="tr" that contains text="Milk" (63)`
+}
+
+// Nodes with no features, each under the parent that's listed for it.
+fn bare(parents: [Node?]) -> Tree {
+  var tree = Tree.new()
+  for parent in parents { tree.add(parent, []) }
+  tree
+}
+
+test "an address by position is replaced once depth will do" {
+  saved = landmark.describe(bare([none, 0, 0]), 1)
+  expect "{saved}" == "position 0, child of position 0 (1)"
+  expect "{landmark.refresh(bare([none, 0]), 1, saved)}" == "child of a root (1)"
+}
+
+test "an address by depth is kept although a name would now do" {
+  saved = landmark.describe(bare([none, 0]), 1)
+  var later = bare([none])
+  later.add(0, [id("new")])
+  expect landmark.refresh(later, 1, saved) == saved
+}
