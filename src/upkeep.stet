@@ -1,6 +1,6 @@
 // Decides whether a saved address is still good, and replaces it if it isn't.
-import ./address { Address }
-import ./clue { Clue }
+import ./address { Address, Description }
+import ./clue { Clue, Fact }
 import ./matching { nodes_fitting }
 import ./search { Options, describe }
 import ./tree { Node, Tree }
@@ -11,6 +11,7 @@ pub fn refresh(tree: Tree, target: Node, saved: Address, options: Options) -> Ad
   require target < tree.size()
 
   is_sound = saved.descriptions.all(each => is_only_match(tree, target, each.clues))
+    and not repeats_a_fact(saved.descriptions)
   if is_sound and not relies_on_position(saved) { return saved }
 
   // Position is a last resort, so it may stay only if describing can't do without it either.
@@ -25,4 +26,27 @@ fn relies_on_position(address: Address) -> Bool {
 fn is_only_match(tree: Tree, target: Node, clues: [Clue]) -> Bool {
   fitting = nodes_fitting(tree, clues)
   fitting.has(target) and fitting.all(node => node == target)
+}
+
+// Whether two descriptions rely on the same fact, as they can in an address that was edited by
+// hand.
+fn repeats_a_fact(descriptions: [Description]) -> Bool {
+  var used = Set<Fact>()
+  for description in descriptions {
+    facts = facts_in(description.clues)
+    if facts.any(fact => used.has(fact)) { return true }
+    used.extend(facts)
+  }
+
+  false
+}
+
+fn facts_in(clues: [Clue]) -> List<Fact> {
+  var facts = List<Fact>()
+  for clue in clues {
+    facts.push(clue.fact)
+    if clue.place is :in_group(name, value) { facts.push(:named(name, value)) }
+  }
+
+  facts
 }

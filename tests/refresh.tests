@@ -1,6 +1,6 @@
 // A saved address is left alone while it's good, and replaced once it isn't.
 import json
-import landmark { Address, Feature, Match, Node, Options, Tree }
+import landmark { Address, Clue, Description, Feature, Match, Node, Options, Place, Tree }
 import sim
 import tasks
 
@@ -181,4 +181,33 @@ test "an address by depth is kept although a name would now do" {
   var later = bare([none])
   later.add(0, [id("new")])
   expect landmark.refresh(later, 1, saved) == saved
+}
+
+fn clue(place: Place, name: Str, value: Str) -> Clue { Clue { place, fact: :named(name, value) } }
+
+fn by_hand(descriptions: [List<Clue>]) -> Address {
+  Address { descriptions: descriptions.map(clues => Description { clues, weight: 50 }) }
+}
+
+test "an address that was written by hand is kept, even if one description repeats itself" {
+  by_id = clue(:up(0), "id", "pay")
+  saved =
+    by_hand([[clue(:any_ancestor, "tag", "form"), clue(:up(0), "text", "Pay")], [by_id, by_id]])
+  expect landmark.refresh(checkout(), pay, saved) == saved
+}
+
+test "an address is replaced if two of its descriptions rely on the same feature" {
+  by_id = clue(:up(0), "id", "pay")
+  by_text = clue(:up(0), "text", "Pay")
+  in_form = clue(:any_ancestor, "tag", "form")
+  by_group = clue(:in_group("tag", "form"), "text", "Back")
+  saved = each(
+    by_hand([[by_id], [by_text], [by_id]]),
+    by_hand([[by_id, in_form], [by_text, clue(:up(1), "tag", "form")]]),
+    by_hand([[by_id, in_form], [by_text, by_group]]),
+    by_hand([[by_id, by_group], [by_text, in_form]]),
+  )
+
+  expect landmark.find(checkout(), saved) is :found(winner) and winner.votes == winner.out_of
+  expect landmark.refresh(checkout(), pay, saved) == saved_pay()
 }
