@@ -353,3 +353,80 @@ test "an address without positions keeps all of its votes when siblings are reor
       == :found(Match { node: moved[node], votes, out_of: votes })
   }
 }
+
+// Gives a few nodes other names and ratings, moves a few, and may add some.
+fn edited(nodes: [Plain], edit rng: random.Rng) -> List<Plain> {
+  var later = random_nodes(edit rng, nodes.size + rng.below(3))
+  for node, plain in nodes {
+    match rng.below(10) {
+      0 => later[node].parent = plain.parent
+      1 => later[node].names = plain.names
+      else => later[node] = plain
+    }
+  }
+
+  later
+}
+
+fn random_options(edit rng: random.Rng) -> Options {
+  budget = [0, 5, 50][rng.below(3)]
+  Options { max_descriptions: 1 + rng.below(3), budget, reach: random_reach(edit rng) }
+}
+
+// What the ticket says of a saved address, and then the rules that outrank it.
+type Verdict = good | worn | not_unique | needless_position | not_independent
+
+fn verdict(nodes: [Plain], world: World, node: Size, saved: Address, reach: Int) -> Verdict {
+  lists = saved.descriptions.map(each => each.clues)
+  if lists.any(clues => not matched(world, clues).has(node)) { return :worn }
+  if lists.any(clues => matched(world, clues).size > 1) { return :not_unique }
+
+  others = in_reach(nodes, node, reach).filter(truth => not is_position(truth.clue))
+  if lists.any(clues => clues.any(is_position)) and is_unique(world, others) {
+    return :needless_position
+  }
+
+  facts = lists.map(clues => clues.flat_map(facts_in))
+  for at, own in facts {
+    if facts[..at].any(earlier => earlier.any(fact => own.has(fact))) { return :not_independent }
+  }
+
+  :good
+}
+
+// Refreshes an address for each node of an edited tree, and returns the verdicts that came up. Now
+// and then the address is another node's, or two have been merged.
+fn check_refreshes(seed: u32) -> List<Verdict> {
+  var rng = random.new(seed), verdicts = List<Verdict>()
+  nodes = random_nodes(edit rng, 1 + rng.below(14))
+  later = edited(nodes, edit rng)
+  (before, after, world) = (tree_of(nodes), tree_of(later), world_of(later))
+  for node in 0..later.size {
+    original = if node < nodes.size and rng.below(10) > 0 { node } else { rng.below(nodes.size) }
+    var saved = landmark.describe(before, original, random_options(edit rng))
+    if rng.below(10) == 0 {
+      other = landmark.describe(after, node, random_options(edit rng))
+      saved = Address { descriptions: saved.descriptions + other.descriptions }
+    }
+
+    options = random_options(edit rng)
+    judged = verdict(later, world, node, saved, options.reach)
+    refreshed = landmark.refresh(after, node, saved, options)
+    expect refreshed
+      == if judged == :good { saved } else { landmark.describe(after, node, options) }
+    expect verdict(later, world, node, refreshed, options.reach) == :good
+    expect landmark.refresh(after, node, refreshed, options) == refreshed
+    verdicts.push(judged)
+  }
+
+  verdicts
+}
+
+test "refreshing keeps just the good addresses, and describes the other nodes again" (seed: u32) {
+  _ = check_refreshes(seed)
+}
+
+test "the generated refreshes meet every verdict" {
+  verdicts = List.filled_by(40, seed => check_refreshes(u32(seed))).flat_map(each => each)
+  for wanted in Verdict.all { expect verdicts.count(judged => judged == wanted) >= 5 }
+}
