@@ -1,4 +1,5 @@
-// Describes and finds nodes in large trees of several shapes, and prints how long that took.
+// Describes, finds and refreshes nodes in large trees of several shapes, and prints how long that
+// took.
 import landmark { Feature, Node, Options, Tree }
 import random
 
@@ -60,13 +61,16 @@ fn main() -> u8 {
       address = landmark.describe(tree, node, Options { reach })
       described = Clock.monotonic()
       outcome = landmark.find(tree, address)
-      times =
-        "describe {(described - started).ms()} ms, find {(Clock.monotonic() - described).ms()} ms"
+      found = Clock.monotonic()
+      refreshed = landmark.refresh(tree, node, address, Options { reach })
+      times = "describe {(described - started).ms()} ms, find {(found - described).ms()} ms, "
+        + "refresh {(Clock.monotonic() - found).ms()} ms"
       Console.print(
         "{shape.name}, node {node}, reach {reach}: {times}, clues {address.descriptions.map(each => each.clues.size)}"
       )
       _ = Stdout.flush()
       if not (outcome is :found(winner) and winner.node == node) { return 1 }
+      if refreshed != address { return 1 }
     }
   }
 

@@ -1,5 +1,6 @@
-// Describes nodes all over pages of 5,000, and prints the longest time for each kind of page.
-import landmark { Feature, Node, Tree }
+// Describes nodes all over pages of 5,000, and prints the longest time for each kind of page. It
+// also compares refreshing with a find and a describe.
+import landmark { Address, Feature, Node, Tree }
 import random
 
 const size = 5_000
@@ -68,27 +69,45 @@ fn page_of(shape: Shape) -> Tree {
 }
 
 // The best of three, in case the machine was busy with something else.
-fn time_to_describe(tree: Tree, node: Node) -> Duration {
+fn time_of(work: fn() -> Bool) -> Duration {
   var best = 1h
   for _ in 0..3 {
     started = Clock.monotonic()
-    address = landmark.describe(tree, node)
+    if not work() { panic("a timed call gave the wrong answer") }
     best = min(best, Clock.monotonic() - started)
-    if not (landmark.find(tree, address) is :found(winner) and winner.node == node) {
-      panic("node {node} wasn't found in its own tree")
-    }
   }
 
   best
 }
 
+// Only the last description is wrong, so a refresh has to test them all and then describe the node.
+fn worn(address: Address, tree: Tree) -> Address {
+  Address { descriptions: address.descriptions + landmark.describe(tree, 0).descriptions[..1] }
+}
+
 fn main() -> u8 {
   for shape in Shape.all {
     tree = page_of(shape)
-    var longest = 0s
-    for node in 0..size by 111 { longest = max(longest, time_to_describe(tree, node)) }
-    Console.print("{shape.name}: {longest}")
+    var longest = 0s, refreshing = 0s, allowed = 0s
+    for node in 0..size by 111 {
+      address = landmark.describe(tree, node)
+      if not (landmark.find(tree, address) is :found(winner) and winner.node == node) {
+        panic("node {node} wasn't found in its own tree")
+      }
+
+      describing = time_of(() => landmark.describe(tree, node) == address)
+      longest = max(longest, describing)
+
+      saved = worn(address, tree)
+      allowed += describing + time_of(() => landmark.find(tree, saved) != :lost)
+      refreshing += time_of(() => landmark.refresh(tree, node, saved) == address)
+    }
+
+    Console.print("{shape.name}: {longest}, and refreshing took {refreshing} against {allowed}")
     if longest > time_limit { return 1 }
+
+    // These should be about equal. The rest is room for a busy machine.
+    if refreshing > allowed * 3 / 2 + 50ms { return 1 }
   }
 
   0
