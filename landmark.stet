@@ -61,6 +61,13 @@ pub fn find(later: Tree, saved: Address) -> Outcome {
 // and otherwise what `describe` gives.
 pub fn refresh(later: Tree, node: Node, saved: Address, options: Options = Options {}) -> Address {
   require node < later.size()
+  claim terminates
+  claim never panics
+
+  // The only search is one call of `describe`, with the caller's options, so the budget holds.
+  claim search.describe.calls.size <= 1
+  claim before search.describe(options: passed) { passed == options }
+  claim never uses sieve.Sieve.find_rival except [search.describe]
 
   upkeep.refresh(later, node, saved, options)
 }

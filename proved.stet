@@ -1,10 +1,11 @@
 // The package's promises, stated of its public functions. This file is only here for its proofs.
 import json
-import ./landmark { Address, Clue, Node, Options, Outcome, Tree, describe, find }
+import ./landmark { Address, Clue, Node, Options, Outcome, Tree, describe, find, refresh }
 import ./src/matching { fits }
 import ./src/nearby { is_in_reach }
 import ./src/outline { Outline, order_is_ignored }
 import ./src/search { are_independent, has_twin, singles_out, uses_position }
+import ./src/upkeep { is_good }
 import ./src/vote { leads, votes_for }
 
 // The spec's three rules come first. They speak of an `Outline`, which is just the parents and
@@ -157,4 +158,77 @@ proof fn unique_descriptions_agree(tree: Tree, node: Node, address: Address) {
 
 pub proof fn a_saved_address_reads_back(address: Address) {
   claim json.try_decode<Address>(json.encode(address)) == address
+}
+
+pub proof fn just_a_good_address_is_kept(tree: Tree, node: Node, saved: Address, options: Options) {
+  require node < tree.size()
+
+  claim refresh(tree, node, saved, options)
+    == if is_good(tree, node, saved, options.reach) { saved } else { describe(tree, node, options) }
+}
+
+pub proof fn refreshing_again_changes_nothing(
+  tree: Tree,
+  node: Node,
+  saved: Address,
+  options: Options,
+) {
+  require node < tree.size()
+
+  claim if refresh(tree, node, saved, options) returns address {
+    refresh(tree, node, address, options) == address
+  }
+}
+
+// Whatever was saved, the result obeys the rules for an address that's made from the later tree.
+pub proof fn a_refreshed_address_is_unique_and_independent(
+  tree: Tree,
+  node: Node,
+  saved: Address,
+  options: Options,
+) {
+  require node < tree.size()
+
+  claim if refresh(tree, node, saved, options) returns address {
+    (every each in address.descriptions { singles_out(tree, node, each.clues) })
+      and are_independent(address.descriptions)
+  }
+}
+
+pub proof fn a_refreshed_position_is_a_last_resort(
+  tree: Tree,
+  node: Node,
+  saved: Address,
+  options: Options,
+  by_hand: [Clue],
+) {
+  require node < tree.size()
+  require singles_out(tree, node, by_hand) and not uses_position(by_hand)
+  require every clue in by_hand { is_in_reach(tree, node, clue, options.reach) }
+
+  claim if refresh(tree, node, saved, options) returns address {
+    every each in address.descriptions { not uses_position(each.clues) }
+  }
+
+  prove not has_twin(tree, node, options.reach)
+}
+
+// The harm would be to save an address that leads to a tie, or to some other node.
+pub fn a_refreshed_address_gives_the_node_back(
+  tree: Tree,
+  node: Node,
+  saved: Address,
+  options: Options,
+) -> Outcome {
+  require node < tree.size()
+  claim result is :found(winner) and winner.node == node and winner.votes == winner.out_of
+
+  address = refresh(tree, node, saved, options)
+  proof unique_descriptions_agree(tree, node, address)
+  outcome = find(tree, address)
+  prove if outcome is :ambiguous(tied) {
+    tied[0] < tied[1] and leads(tree, tied[0], address) and leads(tree, tied[1], address)
+  }
+
+  outcome
 }

@@ -66,7 +66,7 @@ spec fn overlaps(description: Description, clue: Clue) -> Bool {
   }
 }
 
-spec fn mentions(clue: Clue, fact: Fact) -> Bool {
+pub spec fn mentions(clue: Clue, fact: Fact) -> Bool {
   clue.fact == fact or (clue.place is :in_group(name, value) and fact == :named(name, value))
 }
 

@@ -2,13 +2,30 @@
 import ./address { Address, Description }
 import ./clue { Clue, Fact }
 import ./matching { nodes_fitting }
-import ./search { Options, describe }
+import ./nearby { is_in_reach }
+import ./search {
+  Options, are_independent, describe, has_twin, mentions, singles_out, uses_position,
+}
 import ./tree { Node, Tree }
 
-// What's returned counts as made from this tree, so an address is kept only if it meets the rules
-// that a new one would.
+// The rules that always hold of an address, in the tree that it was made from.
+pub spec fn is_good(tree: Tree, target: Node, address: Address, reach: Int) -> Bool {
+  (every each in address.descriptions { singles_out(tree, target, each.clues) })
+    and are_independent(address.descriptions)
+    and every each in address.descriptions {
+      if uses_position(each.clues) { has_twin(tree, target, reach) }
+    }
+}
+
+// What's returned counts as made from this tree, so it isn't enough that the target still fits.
 pub fn refresh(tree: Tree, target: Node, saved: Address, options: Options) -> Address {
   require target < tree.size()
+  claim is_good(tree, target, result, options.reach)
+  claim if is_good(tree, target, saved, options.reach) {
+    result == saved
+  } else {
+    result == describe(tree, target, options)
+  }
 
   is_sound = saved.descriptions.all(each => is_only_match(tree, target, each.clues))
     and not repeats_a_fact(saved.descriptions)
@@ -16,6 +33,7 @@ pub fn refresh(tree: Tree, target: Node, saved: Address, options: Options) -> Ad
 
   // Position is a last resort, so it may stay only if describing can't do without it either.
   fresh = describe(tree, target, options)
+  proof a_twin_needs_position(tree, target, options.reach, fresh.descriptions[0].clues)
   if is_sound and relies_on_position(fresh) { saved } else { fresh }
 }
 
@@ -24,6 +42,8 @@ fn relies_on_position(address: Address) -> Bool {
 }
 
 fn is_only_match(tree: Tree, target: Node, clues: [Clue]) -> Bool {
+  claim if target < tree.size() { result == singles_out(tree, target, clues) }
+
   fitting = nodes_fitting(tree, clues)
   fitting.has(target) and fitting.all(node => node == target)
 }
@@ -31,8 +51,16 @@ fn is_only_match(tree: Tree, target: Node, clues: [Clue]) -> Bool {
 // Whether two descriptions rely on the same fact, as they can in an address that was edited by
 // hand.
 fn repeats_a_fact(descriptions: [Description]) -> Bool {
+  claim result == not are_independent(descriptions)
+
   var used = Set<Fact>()
-  for description in descriptions {
+  for at, description in descriptions {
+    invariant are_independent(descriptions[..at])
+    invariant every fact: Fact {
+      used.has(fact)
+        == any earlier in descriptions[..at] { earlier.clues.any(clue => mentions(clue, fact)) }
+    }
+
     facts = facts_in(description.clues)
     if facts.any(fact => used.has(fact)) { return true }
     used.extend(facts)
@@ -42,6 +70,10 @@ fn repeats_a_fact(descriptions: [Description]) -> Bool {
 }
 
 fn facts_in(clues: [Clue]) -> List<Fact> {
+  claim every fact: Fact {
+    result.has(fact) == any clue in clues { mentions(clue, fact) }
+  }
+
   var facts = List<Fact>()
   for clue in clues {
     facts.push(clue.fact)
@@ -49,4 +81,10 @@ fn facts_in(clues: [Clue]) -> List<Fact> {
   }
 
   facts
+}
+
+proof fn a_twin_needs_position(tree: Tree, target: Node, reach: Int, clues: [Clue]) {
+  require target < tree.size() and singles_out(tree, target, clues)
+  require every clue in clues { is_in_reach(tree, target, clue, reach) }
+  claim if has_twin(tree, target, reach) { uses_position(clues) }
 }
