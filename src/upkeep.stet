@@ -55,6 +55,7 @@ fn repeats_a_fact(descriptions: [Description]) -> Bool {
 
   var used = Set<Fact>()
   for at, description in descriptions {
+    // Nothing has been repeated so far, and `used` has just the facts that have been mentioned.
     invariant are_independent(descriptions[..at])
     invariant every fact: Fact {
       used.has(fact)
