@@ -1,5 +1,5 @@
 # landmark
-Durable addresses for the nodes of any tree. `describe` writes a few short, independent descriptions of a node, from the features that are likeliest to last. `find` lets them vote on a later version of the tree, and answers with a match, an ambiguity or a loss. It's for test recorders, annotation tools and whatever else points into a tree that will be rebuilt tomorrow.
+Durable addresses for the nodes of any tree. `describe` writes a few short, independent descriptions of a node, from the features that are likeliest to last. `find` lets them vote on a later version of the tree, and answers with a match, an ambiguity or a loss. `refresh` replaces an address that has worn out, and leaves a good one alone. It's for test recorders, annotation tools and whatever else points into a tree that will be rebuilt tomorrow.
 
 Add it to a program with `stet add DIR tools/landmark`, where DIR is this folder. On a machine with nothing cached, checking it takes ten to fifteen seconds, and your `stet prove` proves none of its claims again. The exception is a claim of your own that relies on one of them, which can take a minute the first time.
 
@@ -16,16 +16,26 @@ fn main() {
 
   address = landmark.describe(today, pay)
   Console.print("{address}")  // id="pay" (95) | text="Pay" (60)
-  saved = json.encode(address)
+  var saved = json.encode(address)
 
   // The button has moved into a wrapper, and lost its id.
   var tomorrow = Tree.new()
   wrapper = tomorrow.add(tomorrow.add(none, [:named("tag", "form", 80)]), [])
   tomorrow.add(wrapper, [:named("tag", "button", 80), :named("text", "Pay", 60)])
 
-  // This prints: node 2, by 60 of 155 votes
-  match landmark.find(tomorrow, json.decode<Address>(saved)) {
-    :found(winner) => Console.print("node {winner.node}, by {winner.votes} of {winner.out_of} votes")
+  loaded = json.decode<Address>(saved)
+  match landmark.find(tomorrow, loaded) {
+    :found(winner) => {
+      // This prints: node 2, by 60 of 155 votes
+      Console.print("node {winner.node}, by {winner.votes} of {winner.out_of} votes")
+
+      // Once you trust the match, save its refreshed address in place of the old one.
+      refreshed = landmark.refresh(tomorrow, winner.node, loaded)
+      saved = json.encode(refreshed)
+
+      // This prints: tag="button" (80) | text="Pay" (60) | 2 levels below tag="form" (27)
+      Console.print("{refreshed}")
+    }
     :ambiguous(nodes) => Console.print("one of {nodes}")
     :lost => Console.print("gone")
   }
@@ -40,6 +50,7 @@ demo/main.stet copies a program's own tree type into a `Tree`, and shows all thr
 | `tree.add(parent, features)` | Adds a last child, or a root if `parent` is none. It returns the node's number. These count up from 0, so a list maps them back to your own nodes. |
 | `describe(tree, node, options)` | Returns the node's `Address`, which prints as words and saves as JSON. The options can be left out. |
 | `find(tree, address)` | Returns `:found(match)`, `:ambiguous(nodes)` or `:lost`. |
+| `refresh(tree, node, address, options)` | Returns the address to save for a node of a later tree, which is the old one if it's still good. The options are those of `describe`, and can be left out. |
 
 A feature is `:named(name, value, stability)` or `:position(stability)`. Think of stability as the chance, in percent, that it's the same next time. The tree counts sibling positions itself, and rates them 1 unless you say otherwise. Don't pass a position as a named feature, or it won't be held back as a last resort.
 
@@ -90,8 +101,18 @@ In the simulated redesign in tests/durability.tests, 600 nodes fare like this:
 | The defaults, and a majority | 452 | 3 | 22 | 123 |
 | A reach of 0 | 492 | 16 | 22 | 70 |
 
+## How it refreshes
+If the node still fits every description, `refresh` gives the saved address back exactly as it was, so a file in version control doesn't change. That's so whatever the later tree's ratings, and even if describing would now find something cheaper, the address has more descriptions than the options ask for, the budget is 0, or its node or group has outgrown the reach. Otherwise you get just what `describe` gives, with nothing carried over.
+
+Either way, the result counts as made from the later tree. So an address that the node still fits is replaced too if it breaks a rule there:
+- Another node also fits one of its descriptions.
+- It uses position, and the node can now be singled out without that, by the clues that the refresh's reach allows.
+- Two of its descriptions rely on the same feature, as they can if it was edited by hand.
+
+The node is usually the one that `find` gave, but may be any, such as the one that a user picks from a tie. **Refreshing after a wrong match makes it permanent,** since the new address is the wrong node's.
+
 ## Speed
-With the defaults, `describe` takes about 5 ms on a page of 5,000 nodes, and under 1 ms on a cart of that size. The slowest such page in test/small_pages.stet, whose wrappers are nested 100 deep, takes about 35 ms. It takes a few tenths of a second on 100,000 nodes, and a few seconds on a million. A tree of long chains takes up to ten times as long, and one whose nodes need 15 or more clues up to four times. `find` takes about a tenth of a second on a million nodes.
+With the defaults, `describe` takes about 5 ms on a page of 5,000 nodes, and under 1 ms on a cart of that size. The slowest such page in test/small_pages.stet, whose wrappers are nested 100 deep, takes about 35 ms. It takes a few tenths of a second on 100,000 nodes, and a few seconds on a million. A tree of long chains takes up to ten times as long, and one whose nodes need 15 or more clues up to four times. `find` takes about a tenth of a second on a million nodes. `refresh` takes about as long as `find` if it keeps an address that has no position, and otherwise up to a `find` and a `describe` together.
 
 There's a group clue for each pair of an ancestor's feature and one below it, so time and memory can grow with the square of the reach, or of the number of features on a node. On a varied page of 100,000 nodes, a reach that covers it all takes half a second.
 
@@ -106,27 +127,33 @@ These hold for every tree, budget and reach. The claims are in proved.stet, and 
 - Each description matches its node and no other, in the tree that it was made from. In that tree, `find` gives the node back with all of the votes.
 - Sibling position is used only if no list of clues without it, of those that the reach allows, singles out the node. That means the positions that the tree counts, and not one that you pass as a named feature.
 - No two descriptions in an address mention the same feature. A group clue mentions both of its own.
-- No description says what a node or a group contains if more than `reach` nodes are below it (`describe` in src/search.stet).
+- No description that `describe` writes says what a node or a group contains if more than `reach` nodes are below it (`describe` in src/search.stet).
 - Reordering siblings, anywhere in a tree, never changes which nodes fit a description that has no position in it.
 - No clue that's rated under 50 is added to those that the search picks (`address_from` in src/search.stet). That the search picks no more than it needs, and that clues get the right ratings, is only tested.
 - A tie for the most votes is reported as ambiguous, with exactly the nodes that tied.
 - A match has more votes than any other node. A node is lost exactly when no description matches anything.
 - A node that still fits all of its descriptions is the match, or one of the candidates.
 - An address reads back from JSON unchanged, in the same version of this package.
-- Every node gets an address, and every address an answer: `describe` and `find` always end, and neither they nor `add` panic on a node that's in the tree. They can still run out of memory.
+- Every node gets an address, and every address an answer: `describe`, `find` and `refresh` always end, and neither they nor `add` panic on a node that's in the tree. They can still run out of memory.
+
+**Refreshing,** for any saved address, even one that was written by hand.
+- The saved address comes back unchanged if each of its descriptions matches the node and no other, no two mention the same feature, and any position in it is still a last resort. Otherwise the result is what `describe` gives, with the same options.
+- So the first three rules under "Addresses and votes" hold of the result, in the later tree.
+- Refreshing a second time, with the same tree, node and options, changes nothing.
+- It describes the node at most once, and does no other searching (`refresh`).
 
 **The budget** (`describe`, and `address_from` in src/search.stet). These count the calls that do the work, so a try that isn't charged for breaks the proof.
 - Past its first, rough description, the search tries no more sets of clues than the budget. It tests at most that many against the whole tree, plus one for each description.
 - Each description is given half of the budget that's left, rounded up, to get cheaper with, and uses no more.
 - That limits tries, and not time, since a try takes longer in a larger tree. Nothing limits how many clues a description has.
 
-**Only tested,** mostly against a plain model:
+**Only tested,** mostly against a plain model. The first three are about what `describe` chooses, and not an address that `refresh` keeps.
 - If the budget allows, each description is the cheapest that's left, apart from the names that are added to one by depth or position. An address then has fewer descriptions than you asked for only if there are no more.
 - Depth is used only if names won't do, the two clues about contents included. Those are never added as guards, and a description by depth or position also has the most stable names, if they're rated 50 or more.
 - The clues' ratings and costs, and so the weights. Two steps are proved, the rounding of a rating that comes from another node and that a description weighs as much as its weakest clue, but not that the right ratings reach them.
 - An address without clues about contents is saved as in earlier versions, and damaged JSON is refused.
 - How well addresses survive a redesign.
-- Chains of like nodes need only a few clues, and a description of 1,000 clues takes seconds at most. One on a page of 5,000 takes under 250 ms, which allows for a busy machine. The other times above are only measured.
+- Chains of like nodes need only a few clues, and a description of 1,000 clues takes seconds at most. One on a page of 5,000 takes under 250 ms, and on average a refresh there takes about as long as a find and a describe. Both tests allow for a busy machine. The other times above are only measured.
 - A program made from the example above proves none of this package's claims, even if it has an unrelated one of its own, and its first `stet prove` is quick (test/importer.sh).
 
-**Checked at run time:** `add` and `describe` panic if the tree has no node of the number that you pass. They can't tell that a number came from another tree.
+**Checked at run time:** `add`, `describe` and `refresh` panic if the tree has no node of the number that you pass. They can't tell that a number came from another tree.
