@@ -119,7 +119,7 @@ There's a group clue for each pair of an ancestor's feature and one below it, so
 The slowest case is a long chain of like nodes with an odd one in it, where a description by names can need a clue for each level. The time then grows with the square of the depth, whatever the budget: `describe` takes about a second at 2,000 levels, and 25 seconds at 10,000.
 
 ## What's proved
-These hold for every tree, budget and reach. The claims are in proved.stet, and on the functions named below.
+These hold for every tree, budget and reach. None of them says that a match in a changed tree is the node that you meant, even if it has every vote. The claims are in proved.stet, and on the functions named below.
 
 **Your tree.** `add` records the parent, features and ratings that you give it, and nothing else but the node's position, which is the number of its earlier siblings, and whether it's a root. It leaves the earlier nodes as they were. So a clue is true in a `Tree` exactly when it's true of the parents and features that you gave (src/outline.stet), and what follows is about your own tree.
 
@@ -129,31 +129,31 @@ These hold for every tree, budget and reach. The claims are in proved.stet, and 
 - No two descriptions in an address mention the same feature. A group clue mentions both of its own.
 - No description that `describe` writes says what a node or a group contains if more than `reach` nodes are below it (`describe` in src/search.stet).
 - Reordering siblings, anywhere in a tree, never changes which nodes fit a description that has no position in it.
-- No clue that's rated under 50 is added to those that the search picks (`address_from` in src/search.stet). That the search picks no more than it needs, and that clues get the right ratings, is only tested.
+- A clue is added as a guard only if it's rated 50 or more (`address_from` in src/search.stet). The search may still pick a weaker one to single out the node.
 - A tie for the most votes is reported as ambiguous, with exactly the nodes that tied.
-- A match has more votes than any other node. A node is lost exactly when no description matches anything.
+- A match has more votes than any other node. A node is lost exactly when no description matches anything (`find` in src/vote.stet).
 - A node that still fits all of its descriptions is the match, or one of the candidates.
 - An address reads back from JSON unchanged, in the same version of this package.
-- Every node gets an address, and every address an answer: `describe`, `find` and `refresh` always end, and neither they nor `add` panic on a node that's in the tree. They can still run out of memory.
+- Every node gets an address, and every address an answer: `describe`, `find` and `refresh` always end, and neither they nor `add` panic on a node that's in the tree. They can still run out of memory. For `describe` and `refresh`, this proof only goes through in this repository, so your own claims can't rely on it yet, and `stet prove deps` fails on it. A program that says `must not panic` can't use `describe` or `find`.
 
 **Refreshing,** for any saved address, even one that was written by hand.
-- The saved address comes back unchanged if each of its descriptions matches the node and no other, no two mention the same feature, and any position in it is still a last resort. Otherwise the result is what `describe` gives, with the same options.
-- So the first three rules under "Addresses and votes" hold of the result, in the later tree.
+- The saved address comes back unchanged if each of its descriptions matches the node and no other, no two mention the same feature, and it uses position only if the clues in reach can't single out the node without it. Otherwise the result is what `describe` gives, with the same options.
+- Either way, those three things are true of the result in the later tree, and `find` gives the node there with all of the votes.
 - Refreshing a second time, with the same tree, node and options, changes nothing.
 - It describes the node at most once, and does no other searching (`refresh`).
 
-**The budget** (`describe`, and `address_from` in src/search.stet). These count the calls that do the work, so a try that isn't charged for breaks the proof.
-- Past its first, rough description, the search tries no more sets of clues than the budget. It tests at most that many against the whole tree, plus one for each description.
-- Each description is given half of the budget that's left, rounded up, to get cheaper with, and uses no more.
-- That limits tries, and not time, since a try takes longer in a larger tree. Nothing limits how many clues a description has.
+**The budget** (`describe`, and `address_from` in src/search.stet). A try is one set of clues that the search considers.
+- Past its first, rough description, the search makes no more tries than the budget. It tests at most that many sets against the whole tree, plus one for each description.
+- Making one description cheaper uses at most half of the budget that's left, rounded up.
+- The budget doesn't limit time. A try takes longer in a larger tree, and nothing limits the work on that first, rough description, or how many clues a description has.
 
 **Only tested,** mostly against a plain model. The first three are about what `describe` chooses, and not an address that `refresh` keeps.
-- If the budget allows, each description is the cheapest that's left, apart from the names that are added to one by depth or position. An address then has fewer descriptions than you asked for only if there are no more.
-- Depth is used only if names won't do, the two clues about contents included. Those are never added as guards, and a description by depth or position also has the most stable names, if they're rated 50 or more.
-- The clues' ratings and costs, and so the weights. Two steps are proved, the rounding of a rating that comes from another node and that a description weighs as much as its weakest clue, but not that the right ratings reach them.
+- If the budget allows, each description is the cheapest that's left, apart from its guards. An address then has fewer descriptions than you asked for only if there are no more.
+- Depth, as in `2 levels below a root`, is used only if names won't do. Clues such as `2 levels below tag="form"` and the two about contents count as names. A description by depth or position gets the guards that "How it chooses" gives, and a clue about contents is never one of them.
+- Each clue gets the right rating and cost, and so each description the right weight. The proved rules about votes and guards take those numbers as given.
 - An address without clues about contents is saved as in earlier versions, and damaged JSON is refused.
 - How well addresses survive a redesign.
-- Chains of like nodes need only a few clues, and a description of 1,000 clues takes seconds at most. One on a page of 5,000 takes under 250 ms, and on average a refresh there takes about as long as a find and a describe. Both tests allow for a busy machine. The other times above are only measured.
+- Chains of like nodes need only a few clues, and a description of 1,000 clues takes seconds at most. On the pages in test/small_pages.stet, which have 5,000 nodes with up to 8 features each, `describe` takes under 250 ms, and on average a refresh takes about as long as a find and a describe. Both tests allow for a busy machine. The other times above are only measured.
 - A program made from the example above proves none of this package's claims, even if it has an unrelated one of its own, and its first `stet prove` is quick (test/importer.sh).
 
 **Checked at run time:** `add`, `describe` and `refresh` panic if the tree has no node of the number that you pass. They can't tell that a number came from another tree.
