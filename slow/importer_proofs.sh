@@ -1,0 +1,42 @@
+#!/bin/sh
+# Proves an importer's claims about one small tree, and then all of the package's claims from inside
+# that importer, as a fresh machine would. It takes a few minutes. Run it from the project's top.
+set -eu
+
+package=$PWD
+scratch=$(mktemp -d)
+trap 'rm -rf "$scratch"' EXIT
+
+stet new "$scratch/app" tool empty > /dev/null
+cd "$scratch/app"
+
+# Takes a claim, and the address to find.
+write_program() {
+  cat > src/main.stet << END
+import tools/landmark { Tree }
+
+fn check() -> Bool {
+  claim $1
+
+  var tree = Tree.new()
+  node = tree.add(none, [:named("tag", "form", 80)])
+  landmark.find(tree, $2) is :lost
+}
+
+fn main() { Console.print("{check()}") }
+END
+}
+
+described='landmark.describe(tree, node)'
+write_program 'never panics' "$described"
+stet add "$package" tools/landmark
+
+for address in "$described" "landmark.refresh(tree, node, $described)"; do
+  for claim in 'never panics' 'terminates'; do
+    write_program "$claim" "$address"
+    stet prove --thorough --fresh
+    rm -rf proofs
+  done
+done
+
+stet prove deps --fresh
