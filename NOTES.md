@@ -19,6 +19,7 @@ Should `refresh` keep an address that my node still fits, but that breaks rule 1
 10. Reordering siblings, anywhere in a tree, never changes which nodes fit a description that has no position in it.
 11. The reach limits which clues are chosen, and never what a clue means, in the first tree or in a later one.
 12. Refreshing a second time, with the same tree, node and options, changes nothing.
+13. My own proofs can rely on describing, finding and refreshing to end without a panic, and I can prove all of the package's claims myself.
 
 ## Other rules
 - A description's vote weighs as much as its weakest clue. A tie is two or more nodes with the same, highest total.

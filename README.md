@@ -134,7 +134,7 @@ These hold for every tree, budget and reach. None of them says that a match in a
 - A match has more votes than any other node. A node is lost exactly when no description matches anything (`find` in src/vote.stet).
 - A node that still fits all of its descriptions is the match, or one of the candidates.
 - An address reads back from JSON unchanged, in the same version of this package.
-- Every node gets an address, and every address an answer: `describe`, `find` and `refresh` always end, and neither they nor `add` panic on a node that's in the tree. They can still run out of memory. For `describe` and `refresh`, this proof only goes through in this repository, so your own claims can't rely on it yet, and `stet prove deps` fails on it. A program that says `must not panic` can't use `describe` or `find`.
+- Every node gets an address, and every address an answer: `describe`, `find` and `refresh` always end, and neither they nor `add` panic on a node that's in the tree. They can still run out of memory. Your own claims can rely on this, and so can a program that says `must not panic`.
 
 **Refreshing,** for any saved address, even one that was written by hand.
 - The saved address comes back unchanged if each of its descriptions matches the node and no other, no two mention the same feature, and it uses position only if the clues in reach can't single out the node without it. Otherwise the result is what `describe` gives, with the same options.
@@ -155,5 +155,6 @@ These hold for every tree, budget and reach. None of them says that a match in a
 - How well addresses survive a redesign.
 - Chains of like nodes need only a few clues, and a description of 1,000 clues takes seconds at most. On the pages in test/small_pages.stet, which have 5,000 nodes with up to 8 features each, `describe` takes under 250 ms, and on average a refresh takes about as long as a find and a describe. Both tests allow for a busy machine. The other times above are only measured.
 - A program made from the example above proves none of this package's claims, even if it has an unrelated one of its own, and its first `stet prove` is quick (test/importer.sh).
+- An importer's own proofs go through on a fresh machine, if it claims that these calls end and never panic, or says `must not panic` (test/importer_claims.sh). So does `stet prove deps` (slow/importer_proofs.sh).
 
 **Checked at run time:** `add`, `describe` and `refresh` panic if the tree has no node of the number that you pass. They can't tell that a number came from another tree.

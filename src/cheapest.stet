@@ -28,6 +28,9 @@ pub fn improve(
   claim if is_solution(tree, target, pool, start) { is_solution(tree, target, pool, result) }
   claim sets_tried() == old tries - tries and tree_scans() <= old tries - tries
 
+  // This follows from the count, but an importer's proof needs to be told.
+  claim tries <= old tries
+
   trimmed = without_spare_clues(tree, target, start, edit tries)
   cheaper_than(tree, target, pool, cost(trimmed), edit tries) else trimmed
 }
@@ -130,7 +133,11 @@ fn comes_before(a: Candidate, b: Candidate) -> Bool {
   (a.cost, a.picks[..]) < (b.cost, b.picks[..])
 }
 
-fn picked(pool: [RatedClue], picks: [Size]) -> List<RatedClue> { picks.map(at => pool[at]) }
+fn picked(pool: [RatedClue], picks: [Size]) -> List<RatedClue> {
+  require every at in picks { at < pool.size }
+
+  picks.map(at => pool[at])
+}
 
 fn extended(pool: [RatedClue], earlier: [Size], pick: Size, rival_at: Size) -> Candidate {
   picks = earlier + [pick]

@@ -64,6 +64,7 @@ pub fn nodes_fitting(tree: Tree, clues: [Clue]) -> List<Node> {
 }
 
 fn narrowed(tree: Tree, nodes: [Node], clue: Clue) -> List<Node> {
+  require every node in nodes { node < tree.size() }
   claim every node in result { nodes.has(node) and holds(tree, node, clue) }
   claim every node in nodes {
     if holds(tree, node, clue) { result.has(node) }
