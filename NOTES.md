@@ -15,7 +15,7 @@ Should `refresh` keep an address that my node still fits, but that breaks rule 1
 6. Every node gets an address, however small the budget. Past its first description, the search keeps to the budget.
 7. An address that I save today reads back the same tomorrow.
 8. A name that's likelier to change than to last is never added to a description just as a guard.
-9. My first `stet prove` takes seconds, unless my own claims rely on the package's.
+9. My first `stet prove` takes seconds, unless my own claims rely on the package's, or my program has a `must` line. README.md's example takes under a minute even with `must only panic explicitly`.
 10. Reordering siblings, anywhere in a tree, never changes which nodes fit a description that has no position in it.
 11. The reach limits which clues are chosen, and never what a clue means, in the first tree or in a later one.
 12. Refreshing a second time, with the same tree, node and options, changes nothing.

@@ -1,7 +1,7 @@
 # landmark
 Durable addresses for the nodes of any tree. `describe` writes a few short, independent descriptions of a node, from the features that are likeliest to last. `find` lets them vote on a later version of the tree, and answers with a match, an ambiguity or a loss. `refresh` replaces an address that has worn out, and leaves a good one alone. It's for test recorders, annotation tools and whatever else points into a tree that will be rebuilt tomorrow.
 
-Add it to a program with `stet add DIR tools/landmark`, where DIR is this folder. On a machine with nothing cached, checking it takes ten to fifteen seconds, and your `stet prove` proves none of its claims again. The exception is a claim of your own that relies on one of them, which can take a minute the first time.
+Add it to a program with `stet add DIR tools/landmark`, where DIR is this folder. On a machine with nothing cached, checking it takes ten to fifteen seconds, and your `stet prove` proves none of its claims again. There are two exceptions. A claim of your own that relies on one of them can take a minute the first time. So can a `must` line, such as `must only panic explicitly`, though the example below stays under a minute with it.
 
 ```stet
 import json
@@ -154,7 +154,7 @@ These hold for every tree, budget and reach. None of them says that a match in a
 - An address without clues about contents is saved as in earlier versions, and damaged JSON is refused.
 - How well addresses survive a redesign.
 - Chains of like nodes need only a few clues, and a description of 1,000 clues takes seconds at most. On the pages in test/small_pages.stet, which have 5,000 nodes with up to 8 features each, `describe` takes under 250 ms, and on average a refresh takes about as long as a find and a describe. Both tests allow for a busy machine. The other times above are only measured.
-- A program made from the example above proves none of this package's claims, even if it has an unrelated one of its own, and its first `stet prove` is quick (test/importer.sh).
+- A program made from the example above proves none of this package's claims, even if it has an unrelated one of its own, and its first `stet prove` is quick. With `must only panic explicitly`, that takes under a minute (test/importer.sh).
 - An importer's own proofs go through on a fresh machine, if it claims that these calls end and never panic, or says `must not panic` (test/importer_claims.sh). So does `stet prove deps` (slow/importer_proofs.sh).
 
 **Checked at run time:** `add`, `describe` and `refresh` panic if the tree has no node of the number that you pass. They can't tell that a number came from another tree.

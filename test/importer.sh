@@ -1,6 +1,7 @@
 #!/bin/sh
 # Makes a program from README.md's example, adds this package as README.md says, and proves the
-# program as a fresh machine would. It fails if that's slow, or proves any of the package's claims.
+# program as a fresh machine would. It fails if that's slow, or if it proves any of the package's
+# claims without a `must` line.
 set -eu
 
 package=$PWD
@@ -9,7 +10,8 @@ trap 'rm -rf "$scratch"' EXIT
 
 stet new "$scratch/app" tool empty > /dev/null
 cd "$scratch/app"
-sed -n '/^```stet$/,/^```$/p' "$package/README.md" | grep -v '^```' > src/main.stet
+sed -n '/^```stet$/,/^```$/p' "$package/README.md" | grep -v '^```' > "$scratch/example"
+cp "$scratch/example" src/main.stet
 stet add "$package" tools/landmark
 
 # With no cache this takes under 10 seconds, so the limit leaves room for a slow or busy machine.
@@ -32,3 +34,7 @@ if grep -o '"file":"deps/[^"]*","line":[0-9]*,"function":"[^"]*"' "$scratch/repo
   echo "An importer has to prove those claims of the package's."
   exit 1
 fi
+
+# A `must` line does prove some of them again, and README.md allows that a minute.
+{ printf 'must only panic explicitly\n\n'; cat "$scratch/example"; } > src/main.stet
+stet prove --fresh --time-limit 60
