@@ -1,0 +1,84 @@
+// Describes and refreshes nodes in trees of up to 200 nodes and 20,000 features. It fails if one
+// call takes more time than README.md allows, or the whole run takes more memory.
+import landmark { Address, Feature, Node, Tree }
+import unix
+
+const time_limit = 2s
+const memory_limit = 500_000_000
+
+fn words(from: Int, count: Size) -> List<Feature> {
+  List.filled_by(count, at => Feature.named("word", "{from + at}", 70))
+}
+
+fn id(value: Int) -> Feature { :named("id", "{value}", 95) }
+
+// The root has all of its children's words.
+fn book(words_each: Size) -> Tree {
+  var tree = Tree.new()
+  tree.add(none, words(0, 99 * words_each))
+  for child in 0..99 {
+    tree.add(0, [id(child)] + words(child * words_each, words_each))
+  }
+
+  tree
+}
+
+// The second chapter repeats the first, apart from the ids.
+fn two_chapters() -> Tree {
+  var tree = Tree.new()
+  tree.add(none, [])
+  for _ in 0..2 {
+    chapter = tree.add(0, words(0, 90 * 50))
+    for paragraph in 0..90 {
+      tree.add(chapter, [id(tree.size())] + words(paragraph * 50, 50))
+    }
+  }
+
+  tree
+}
+
+fn two_chains() -> Tree {
+  var tree = Tree.new()
+  tree.add(none, [])
+  for _ in 0..2 {
+    var end: Node = 0
+    for depth in 0..99 { end = tree.add(end, words(depth * 100, 100)) }
+  }
+
+  tree
+}
+
+// Returns the node's address, and panics if it's wrong or takes too much to make.
+fn measured(name: Str, tree: Tree, node: Node) -> Address {
+  started = Clock.monotonic()
+  address = landmark.describe(tree, node)
+  described = Clock.monotonic()
+  refreshed = landmark.refresh(tree, node, address)
+  time = max(described - started, Clock.monotonic() - described)
+  :ok(_, _, memory) = Process.resource_usage() else panic("can't measure the memory")
+  Console.print("{name}, node {node}: {time}, and {memory / 1_000_000} MB so far")
+  _ = Stdout.flush()
+  if time >= time_limit or memory >= memory_limit { panic("that's over the limit") }
+
+  is_found = landmark.find(tree, address) is :found(winner)
+    and winner.node == node
+    and winner.votes == winner.out_of
+  if not is_found or refreshed != address { panic("the address isn't good in its own tree") }
+  address
+}
+
+fn main() -> u8 {
+  // The smaller book comes first, so that a fault stops the test before it fills the machine.
+  for words_each in [20, 70] {
+    descriptions = measured("book", book(words_each), 99).descriptions
+    if "{descriptions[0]}" != `id="98"` { return 1 }
+    if descriptions.map(each => each.weight) != [95, 63, 63] { return 1 }
+  }
+
+  if "{measured("chapters", two_chapters(), 182).descriptions[0]}" != `id="182"` { return 1 }
+
+  by_position = measured("chains", two_chains(), 198).descriptions[0]
+  if not by_position.clues.any(clue => clue.fact is :position(_)) { return 1 }
+
+  0
+}
