@@ -1,6 +1,7 @@
 // Describes and refreshes nodes in trees of up to 200 nodes and 20,000 features. It fails if one
 // call takes more time than README.md allows, or the whole run takes more memory.
 import landmark { Address, Feature, Node, Tree }
+import random
 import unix
 
 const time_limit = 2s
@@ -48,6 +49,65 @@ fn two_chains() -> Tree {
   tree
 }
 
+type Shape = flat | bushy | chain | two_chains | chain_and_leaves
+
+fn parent_of(shape: Shape, node: Node, edit rng: random.Rng) -> Node? {
+  if node == 0 { return none }
+  match shape {
+    :flat => 0
+    :bushy => rng.below(node)
+    :chain => node - 1
+    :two_chains => if node == 100 { none } else { node - 1 }
+    :chain_and_leaves => min(node, 100) - 1
+  }
+}
+
+// How the features are shared out. With 8 on a node, no group clue may be left out.
+type Spread = eight_each | even | heavy_roots | heavy_leaves
+
+// Whether values are one to a node, shared with the node 100 later, or common all over the tree.
+type Sharing = unique | paired | common
+
+type Length = brief | ordinary | some_huge
+
+fn drawn_tree(
+  shape: Shape,
+  spread: Spread,
+  sharing: Sharing,
+  length: Length,
+  edit rng: random.Rng,
+) -> Tree {
+  var tree = Tree.new()
+  for node in 0..200 {
+    count = match spread {
+      :even => 100
+      :heavy_roots if node % 100 == 0 => 9_000
+      :heavy_leaves if node % 100 == 99 => 9_000
+      else => 8
+    }
+
+    features = List.filled_by(count, at => {
+      number = match sharing {
+        :unique => node * 10_000 + at
+        :paired => node % 100 * 10_000 + at
+        :common => 2 * at + if rng.below(20) == 0 { 1 } else { 0 }
+      }
+
+      size = match length {
+        :brief => 0
+        :some_huge if at == 0 and node % 10 == 0 => 1_000_000
+        else => 1_000
+      }
+
+      Feature.named("word", "{number}".pad_start(size), 50 + rng.below(50))
+    })
+
+    tree.add(parent_of(shape, node, edit rng), features)
+  }
+
+  tree
+}
+
 // Returns the node's address, and panics if it's wrong or takes too much to make.
 fn measured(name: Str, tree: Tree, node: Node) -> Address {
   started = Clock.monotonic()
@@ -79,6 +139,18 @@ fn main() -> u8 {
 
   by_position = measured("chains", two_chains(), 198).descriptions[0]
   if not by_position.clues.any(clue => clue.fact is :position(_)) { return 1 }
+
+  var rng = random.new(1)
+  for shape in Shape.all {
+    for spread in Spread.all {
+      for sharing in Sharing.all {
+        length = Length.all[rng.below(Length.all.size)]
+        tree = drawn_tree(shape, spread, sharing, length, edit rng)
+        name = "{shape.name}, {spread.name}, {sharing.name}, {length.name}"
+        for node in [99, 199, rng.below(200)] { _ = measured(name, tree, node) }
+      }
+    }
+  }
 
   0
 }
