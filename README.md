@@ -129,7 +129,7 @@ These hold for every tree, budget and reach. None of them says that a match in a
 - No two descriptions in an address mention the same feature. A group clue mentions both of its own.
 - No description that `describe` writes says what a node or a group contains if more than `reach` nodes are below it (`describe` in src/search.stet).
 - Reordering siblings, anywhere in a tree, never changes which nodes fit a description that has no position in it.
-- A clue is added as a guard only if it's rated 50 or more (`address_from` in src/search.stet). The search may still pick a weaker one to single out the node.
+- A clue is added as a guard only if it's rated 50 or more (`solutions_from` in src/search.stet). The search may still pick a weaker one to single out the node.
 - A tie for the most votes is reported as ambiguous, with exactly the nodes that tied.
 - A match has more votes than any other node. A node is lost exactly when no description matches anything (`find` in src/vote.stet).
 - A node that still fits all of its descriptions is the match, or one of the candidates.
@@ -142,7 +142,7 @@ These hold for every tree, budget and reach. None of them says that a match in a
 - Refreshing a second time, with the same tree, node and options, changes nothing.
 - It describes the node at most once, and does no other searching (`refresh`).
 
-**The budget** (`describe`, and `address_from` in src/search.stet). A try is one set of clues that the search considers.
+**The budget** (`describe`, and `solutions_from` in src/search.stet). A try is one set of clues that the search considers.
 - Past its first, rough description, the search makes no more tries than the budget. It tests at most that many sets against the whole tree, plus one for each description.
 - Making one description cheaper uses at most half of the budget that's left, rounded up.
 - The budget doesn't limit time. A try takes longer in a larger tree, and nothing limits the work on that first, rough description, or how many clues a description has.

@@ -38,11 +38,11 @@ pub fn describe(original: Tree, node: Node, options: Options = Options {}) -> Ad
   claim never panics
 
   // There's one free description, by the quick way. All other searching is one call of
-  // `address_from`, which has the caller's budget and is proved to keep to it.
-  claim search.first_solution.calls.size == 1 and search.address_from.calls.size == 1
-  claim before search.address_from(options: passed) { passed == options }
-  claim never uses sieve.Sieve.find_rival except [search.first_solution, search.address_from]
-  claim never uses cheapest.improve except [search.address_from]
+  // `solutions_from`, which has the caller's budget and is proved to keep to it.
+  claim search.first_solution.calls.size == 1 and search.solutions_from.calls.size == 1
+  claim before search.solutions_from(options: passed) { passed == options }
+  claim never uses sieve.Sieve.find_rival except [search.first_solution, search.solutions_from]
+  claim never uses cheapest.improve except [search.solutions_from]
   claim never uses matching.nodes_fitting
   claim never uses tree.Tree.flags except [matching.clue_flags]
 

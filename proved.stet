@@ -2,9 +2,8 @@
 import json
 import ./landmark { Address, Clue, Node, Options, Outcome, Tree, describe, find, refresh }
 import ./src/matching { fits }
-import ./src/nearby { is_in_reach }
 import ./src/outline { Outline, order_is_ignored }
-import ./src/search { are_independent, has_twin, singles_out, uses_position }
+import ./src/search { are_in_reach, are_independent, has_twin, singles_out, uses_position }
 import ./src/upkeep { is_good }
 import ./src/vote { leads, votes_for }
 
@@ -93,7 +92,7 @@ pub proof fn descriptions_are_unique_and_independent(tree: Tree, node: Node, opt
 pub proof fn position_is_a_last_resort(tree: Tree, node: Node, options: Options, by_hand: [Clue]) {
   require node < tree.size()
   require singles_out(tree, node, by_hand) and not uses_position(by_hand)
-  require every clue in by_hand { is_in_reach(tree, node, clue, options.reach) }
+  require are_in_reach(tree, node, by_hand, options.reach)
 
   claim if describe(tree, node, options) returns address {
     every each in address.descriptions { not uses_position(each.clues) }
@@ -204,7 +203,7 @@ pub proof fn a_refreshed_position_is_a_last_resort(
 ) {
   require node < tree.size()
   require singles_out(tree, node, by_hand) and not uses_position(by_hand)
-  require every clue in by_hand { is_in_reach(tree, node, clue, options.reach) }
+  require are_in_reach(tree, node, by_hand, options.reach)
 
   claim if refresh(tree, node, saved, options) returns address {
     every each in address.descriptions { not uses_position(each.clues) }

@@ -5,9 +5,9 @@
 // It remembers the rivals that it has met, so most sets are rejected without a pass over the tree.
 import ./budget { sets_tried, tree_passes, tree_scans }
 import ./checklist { Checklist }
-import ./clue { RatedClue }
 import ./greedy { is_solution }
 import ./matching { holds }
+import ./short { RatedClue }
 import ./sieve { Sieve, has_rival }
 import ./tree { Node, Tree }
 

@@ -1,9 +1,9 @@
-import ./clue { Clue }
+import ./short { ShortClue }
 
-fn numbers_below(count: Size) -> List<Int> { List.filled_by(count, number => number) }
+fn numbers_below(count: Size) -> List<Size> { List.filled_by(count, number => number) }
 
 // Makes a node for each list, with a feature for each of its numbers.
-fn numbered(nodes: [List<Int>]) -> Tree {
+fn numbered(nodes: [List<Size>]) -> Tree {
   var tree = Tree()
   for numbers in nodes {
     tree.add(none, numbers.map(number => :named("has", "{number}", 90)))
@@ -12,8 +12,9 @@ fn numbered(nodes: [List<Int>]) -> Tree {
   tree
 }
 
-fn clue_for(number: Int) -> RatedClue {
-  RatedClue { clue: Clue { place: :up(0), fact: :named("has", "{number}") }, stability: 90 }
+// In each tree here, node 0 has all of the numbers in order, so each is its own feature's id.
+fn clue_for(number: Size) -> RatedClue {
+  RatedClue { clue: ShortClue { place: :up(0), fact: :named(number) }, stability: 90 }
 }
 
 test "each attempt to drop a clue costs a try" {

@@ -3,9 +3,10 @@
 // A pool can have a group clue for every pair of a few hundred features, and a rival's group can be
 // the whole tree. So each feature is looked for once, and a clue then compares two numbers.
 import ./ancestry { branch_points, groups_of, is_at_or_below }
-import ./clue { Clue, Fact, RatedClue, Stability }
+import ./clue { Stability }
 import ./evidence { clues_about }
 import ./matching { contains, group_of, holds }
+import ./short { RatedClue, ShortClue, ShortFact }
 import ./tree { Node, Tree }
 
 // How to test a clue. The numbers are positions in a checklist's `features`.
@@ -14,30 +15,30 @@ type Check = upward | below(feature: Size) | in_group(group: Size, feature: Size
 pub type Checklist {
   pub readonly tree: read Tree,
   pub readonly pool: [RatedClue],
-  features: Set<Fact>,
+  features: Set<ShortFact>,
   checks: List<Check>,
 }
   claim @checks.size == @pool.size
     and every at, check in @checks { is_check_for(check, @pool[at].clue, @features.keys()) }
 
-spec fn is_check_for(check: Check, clue: Clue, features: [Fact]) -> Bool {
+spec fn is_check_for(check: Check, clue: ShortClue, features: [ShortFact]) -> Bool {
   match check {
     :upward => clue.place is :up(_) | :any_ancestor
     :below(feature) => clue.place is :below and is_listed(clue.fact, features, feature)
-    :in_group(group, feature) => clue.place is :in_group(name, value)
-      and is_listed(:named(name, value), features, group)
+    :in_group(group, feature) => clue.place is :in_group(name)
+      and is_listed(:named(name), features, group)
       and is_listed(clue.fact, features, feature)
   }
 }
 
-spec fn is_listed(fact: Fact, features: [Fact], at: Size) -> Bool {
+spec fn is_listed(fact: ShortFact, features: [ShortFact], at: Size) -> Bool {
   at < features.size and features[at] == fact
 }
 
 pub fn Checklist.new(tree: Tree, pool: [RatedClue]) -> Checklist {
   claim identical(result.tree, tree) and result.pool == pool
 
-  var features = Set<Fact>(), checks = List<Check>()
+  var features = Set<ShortFact>(), checks = List<Check>()
   for done, rated in pool {
     invariant checks.size == done
 
@@ -47,21 +48,21 @@ pub fn Checklist.new(tree: Tree, pool: [RatedClue]) -> Checklist {
   Checklist { tree, pool, features, checks }
 }
 
-fn check_for(clue: Clue, edit features: Set<Fact>) -> Check {
+fn check_for(clue: ShortClue, edit features: Set<ShortFact>) -> Check {
   claim is_check_for(result, clue, features.keys())
   claim (old features).keys().is_prefix_of(features.keys())
 
   match clue.place {
     :up(_) | :any_ancestor => :upward
     :below => :below(listed(clue.fact, edit features))
-    :in_group(name, value) => {
-      group = listed(:named(name, value), edit features)
+    :in_group(name) => {
+      group = listed(:named(name), edit features)
       :in_group(group, listed(clue.fact, edit features))
     }
   }
 }
 
-fn listed(fact: Fact, edit features: Set<Fact>) -> Size {
+fn listed(fact: ShortFact, edit features: Set<ShortFact>) -> Size {
   claim is_listed(fact, features.keys(), result)
   claim (old features).keys().is_prefix_of(features.keys())
 
@@ -75,11 +76,11 @@ fn listed(fact: Fact, edit features: Set<Fact>) -> Size {
 pub type Profile {
   pub readonly checklist: read Checklist,
   pub readonly node: Node,
-  upward: Map<Clue, Stability>,
+  upward: Map<ShortClue, Stability>,
   locations: List<Location>,
 }
   claim @node < @checklist.tree.size()
-  claim every clue: Clue {
+  claim every clue: ShortClue {
     if clue.place is :up(_) | :any_ancestor {
       @upward.has(clue) == holds(@checklist.tree, @node, clue)
     }
@@ -112,7 +113,12 @@ pub fn Profile.passes(self, at: Size) -> Bool {
 // ancestors that contains the feature, or -1.
 type Location { group: Node?, container: Int }
 
-spec fn are_locations_of(locations: [Location], features: [Fact], tree: Tree, node: Node) -> Bool {
+spec fn are_locations_of(
+  locations: [Location],
+  features: [ShortFact],
+  tree: Tree,
+  node: Node,
+) -> Bool {
   locations.size == features.size and every at, location in locations {
     location.group == group_of(tree, node, features[at]) and every step in 0..tree.size() {
       if is_at_or_below(tree, node, step) {
@@ -122,7 +128,7 @@ spec fn are_locations_of(locations: [Location], features: [Fact], tree: Tree, no
   }
 }
 
-fn locate(tree: Tree, node: Node, features: Set<Fact>) -> List<Location> {
+fn locate(tree: Tree, node: Node, features: Set<ShortFact>) -> List<Location> {
   require node < tree.size()
   claim are_locations_of(result, features.keys(), tree, node)
 
@@ -137,7 +143,7 @@ fn locate(tree: Tree, node: Node, features: Set<Fact>) -> List<Location> {
 }
 
 // Returns the lowest place where a node that has the fact branches off the path, or -1.
-fn lowest_point(tree: Tree, points: [Int], fact: Fact) -> Int {
+fn lowest_point(tree: Tree, points: [Int], fact: ShortFact) -> Int {
   require points.size == tree.size()
   claim every holder, point in points {
     if tree.has(holder, fact) { point <= result }

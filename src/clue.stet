@@ -16,8 +16,6 @@ pub type Place = up(Size) | any_ancestor | below | in_group(name: Text, value: T
 pub data Clue { place: Place, fact: Fact }
   where place is :up(_) | :any_ancestor or fact is :named(_, _)
 
-pub data RatedClue { clue: Clue, stability: Stability }
-
 pub Fact is Json
 pub Clue is Json
 

@@ -1,20 +1,21 @@
 // Everything that can be said about a node, and how likely each clue is to stay true.
-import ./clue { Clue, Place, Stability }
+import ./clue { Stability }
 import ./matching { holds, is_inside }
+import ./short { ShortClue, ShortPlace }
 import ./tree { Node, RatedFact, Tree }
 
 // Returns every true clue about the node itself or its ancestors, nearest first, with its
 // stability.
-pub fn clues_about(tree: Tree, node: Node) -> Map<Clue, Stability> {
+pub fn clues_about(tree: Tree, node: Node) -> Map<ShortClue, Stability> {
   require node < tree.size()
-  claim every clue: Clue {
+  claim every clue: ShortClue {
     result.has(clue) == (clue.place is :up(_) | :any_ancestor and holds(tree, node, clue))
   }
 
   var clues = clues_by_level(tree, node), at = node
   while tree.parent(at) is some(parent) {
     decreases at
-    invariant every clue: Clue {
+    invariant every clue: ShortClue {
       (clue.place is :up(_) | :any_ancestor and holds(tree, node, clue))
         == (clues.has(clue) or (clue.place is :any_ancestor and is_inside(tree, at, clue.fact)))
     }
@@ -27,20 +28,20 @@ pub fn clues_about(tree: Tree, node: Node) -> Map<Clue, Stability> {
 }
 
 // Returns the clues that say how many levels up to look.
-fn clues_by_level(tree: Tree, node: Node) -> Map<Clue, Stability> {
+fn clues_by_level(tree: Tree, node: Node) -> Map<ShortClue, Stability> {
   require node < tree.size()
-  claim every clue: Clue {
+  claim every clue: ShortClue {
     result.has(clue) == (clue.place is :up(_) and holds(tree, node, clue))
   }
 
-  var clues = Map<Clue, Stability>(), at = node, level: Size = 0
+  var clues = Map<ShortClue, Stability>(), at = node, level: Size = 0
   loop {
     decreases at
     invariant every levels: Int {
       if levels >= level { tree.above(node, levels) == tree.above(at, levels - level) }
     }
 
-    invariant every clue: Clue {
+    invariant every clue: ShortClue {
       clues.has(clue) == (clue.place is :up(levels) and levels < level and holds(tree, node, clue))
     }
 
@@ -50,9 +51,9 @@ fn clues_by_level(tree: Tree, node: Node) -> Map<Clue, Stability> {
   }
 }
 
-fn add_clues(edit clues: Map<Clue, Stability>, place: Place, facts: [RatedFact]) {
+fn add_clues(edit clues: Map<ShortClue, Stability>, place: ShortPlace, facts: [RatedFact]) {
   require place is :up(_) | :any_ancestor
-  claim every clue: Clue {
+  claim every clue: ShortClue {
     clues.has(clue)
       == ((old clues).has(clue)
         or (clue.place == place and facts.any(rated => rated.fact == clue.fact)))
@@ -61,22 +62,22 @@ fn add_clues(edit clues: Map<Clue, Stability>, place: Place, facts: [RatedFact])
   for rated in facts {
     // A clue that's true for several reasons lasts as long as the best of them.
     stability = stability_at(place, rated.stability)
-    edit best = clues.get_or_insert(Clue { place, fact: rated.fact }, stability)
+    edit best = clues.get_or_insert(ShortClue { place, fact: rated.fact }, stability)
     best = max(best, stability)
   }
 }
 
 // A clue about another node also breaks if either of them moves away. One that counts levels breaks
 // whenever a wrapper comes or goes in between, which is likelier the further up it looks.
-pub fn stability_at(place: Place, stability: Stability) -> Stability {
+pub fn stability_at(place: ShortPlace, stability: Stability) -> Stability {
   // It's 1/(levels + 1) or 9/10 of the feature's, rounded up.
   claim match place {
     :up(levels) => (result - 1) * (levels + 1) < stability <= result * (levels + 1)
-    :any_ancestor | :below | :in_group(_, _) => (result - 1) * 10 < stability * 9 <= result * 10
+    :any_ancestor | :below | :in_group(_) => (result - 1) * 10 < stability * 9 <= result * 10
   }
 
   match place {
     :up(levels) => stability.ceil_div(levels + 1)
-    :any_ancestor | :below | :in_group(_, _) => (stability * 9).ceil_div(10)
+    :any_ancestor | :below | :in_group(_) => (stability * 9).ceil_div(10)
   }
 }

@@ -1,4 +1,10 @@
+import ./clue { Clue, Place }
+
 fn named(place: Place, value: Str) -> Clue { Clue { place, fact: :named("is", value) } }
+
+fn spelled(tree: Tree, node: Node) -> Map<Clue, Stability> {
+  Map.of_pairs(clues_about(tree, node).map((clue, stability) => (tree.spell(clue), stability)))
+}
 
 test "a node's clues come from itself and its ancestors, and weaken with distance" {
   var tree = Tree()
@@ -18,7 +24,7 @@ test "a node's clues come from itself and its ancestors, and weaken with distanc
     (Clue { place: :any_ancestor, fact: :root }, 1),
   ]
 
-  expect clues_about(tree, button) == Map.of_pairs(expected)
+  expect spelled(tree, button) == Map.of_pairs(expected)
 }
 
 test "a feature that several ancestors share has the best of their ratings" {
@@ -27,7 +33,7 @@ test "a feature that several ancestors share has the best of their ratings" {
   tree.add(none, [:named("is", "panel", outer)])
   tree.add(0, [:named("is", "panel", inner)])
   leaf = tree.add(1, [])
-  expect clues_about(tree, leaf).get(named(:any_ancestor, "panel")) == 90
+  expect spelled(tree, leaf).get(named(:any_ancestor, "panel")) == 90
 }
 
 test "every rating is rounded up, at any distance" {
@@ -36,7 +42,7 @@ test "every rating is rounded up, at any distance" {
   tree.add(none, [:named("is", "top", rating)])
   for parent in 0..101 { tree.add(parent, []) }
   for levels in [1, 2, 7, 33, 99, 101] {
-    clues = clues_about(tree, levels)
+    clues = spelled(tree, levels)
     expect clues.get(named(:up(levels), "top")) == (rating + levels) / (levels + 1)
     expect clues.get(named(:any_ancestor, "top")) == rating - rating / 10
   }
@@ -47,6 +53,6 @@ test "a feature that's listed twice has the better rating" {
   var tree = Tree()
   tree.add(none, [:named("is", "row", first), :named("is", "row", second)])
   tree.add(none, [:position(first), :position(second)])
-  expect clues_about(tree, 0).get(named(:up(0), "row")) == 70
-  expect clues_about(tree, 1).get(Clue { place: :up(0), fact: :position(1) }) == 70
+  expect spelled(tree, 0).get(named(:up(0), "row")) == 70
+  expect spelled(tree, 1).get(Clue { place: :up(0), fact: :position(1) }) == 70
 }

@@ -1,23 +1,25 @@
 // What a clue means, and which nodes of a tree fit some clues.
-import ./clue { Clue, Fact }
+import ./clue { Clue }
+import ./short { ShortClue, ShortFact }
 import ./tree { Node, Tree }
 
 pub spec fn fits(tree: Tree, node: Int, clues: [Clue]) -> Bool {
-  every clue in clues { holds(tree, node, clue) }
+  every clue in clues { holds(tree, node, tree.shorten(clue)) }
 }
 
-pub spec fn holds(tree: Tree, node: Int, clue: Clue) -> Bool {
+pub spec fn holds(tree: Tree, node: Int, clue: ShortClue) -> Bool {
   match clue.place {
     :up(levels) => tree.above(node, levels) is some(ancestor) and tree.has(ancestor, clue.fact)
     :any_ancestor => is_inside(tree, node, clue.fact)
     :below => contains(tree, node, clue.fact)
-    :in_group(name, value) =>
-      group_of(tree, node, :named(name, value)) is some(group) and contains(tree, group, clue.fact)
+    :in_group(name) =>
+      group_of(tree, node, :named(name)) is some(group) and contains(tree, group, clue.fact)
   }
 }
 
-pub spec fn is_inside(tree: Tree, node: Int, fact: Fact) -> Bool {
+pub spec fn is_inside(tree: Tree, node: Int, fact: ShortFact) -> Bool {
   decreases max(node, 0)
+  claim if result { tree.knows(fact) }
 
   if not 0 <= node < tree.size() { return false }
   parent = tree.parent(node) else return false
@@ -33,12 +35,12 @@ pub spec fn is_below(tree: Tree, node: Int, ancestor: Int) -> Bool {
   parent == ancestor or is_below(tree, parent, ancestor)
 }
 
-pub spec fn contains(tree: Tree, node: Int, fact: Fact) -> Bool {
+pub spec fn contains(tree: Tree, node: Int, fact: ShortFact) -> Bool {
   any holder in 0..tree.size() { is_below(tree, holder, node) and tree.has(holder, fact) }
 }
 
 // The node's nearest ancestor that has the fact.
-pub spec fn group_of(tree: Tree, node: Int, fact: Fact) -> Node? {
+pub spec fn group_of(tree: Tree, node: Int, fact: ShortFact) -> Node? {
   decreases max(node, 0)
   claim if result is some(group) { is_below(tree, node, group) and tree.has(group, fact) }
   claim (result is not none) == is_inside(tree, node, fact)
@@ -57,13 +59,13 @@ pub fn nodes_fitting(tree: Tree, clues: [Clue]) -> List<Node> {
   for at, clue in clues {
     invariant every node in 0..tree.size() { nodes.has(node) == fits(tree, node, clues[..at]) }
 
-    nodes = narrowed(tree, nodes, clue)
+    nodes = narrowed(tree, nodes, tree.shorten(clue))
   }
 
   nodes
 }
 
-fn narrowed(tree: Tree, nodes: [Node], clue: Clue) -> List<Node> {
+fn narrowed(tree: Tree, nodes: [Node], clue: ShortClue) -> List<Node> {
   require every node in nodes { node < tree.size() }
   claim every node in result { nodes.has(node) and holds(tree, node, clue) }
   claim every node in nodes {
@@ -75,7 +77,7 @@ fn narrowed(tree: Tree, nodes: [Node], clue: Clue) -> List<Node> {
       has_fact = tree.flags(clue.fact)
       nodes.filter(node => tree.ancestor(node, levels) is some(ancestor) and has_fact[ancestor])
     }
-    :any_ancestor | :below | :in_group(_, _) => {
+    :any_ancestor | :below | :in_group(_) => {
       is_true = clue_flags(tree, clue)
       nodes.filter(node => is_true[node])
     }
@@ -83,7 +85,7 @@ fn narrowed(tree: Tree, nodes: [Node], clue: Clue) -> List<Node> {
 }
 
 // Says for each node whether the clue is true of it.
-pub fn clue_flags(tree: Tree, clue: Clue) -> List<Bool> {
+pub fn clue_flags(tree: Tree, clue: ShortClue) -> List<Bool> {
   claim result.size == tree.size()
   claim every node, flag in result { flag == holds(tree, node, clue) }
 
@@ -97,12 +99,12 @@ pub fn clue_flags(tree: Tree, clue: Clue) -> List<Bool> {
     }
     :any_ancestor => inside_flags(tree, clue.fact)
     :below => contains_flags(tree, clue.fact)
-    :in_group(name, value) => group_flags(tree, :named(name, value), clue.fact)
+    :in_group(name) => group_flags(tree, :named(name), clue.fact)
   }
 }
 
 // Says for each node whether an ancestor has the fact. It takes one pass, however deep the tree is.
-fn inside_flags(tree: Tree, fact: Fact) -> List<Bool> {
+fn inside_flags(tree: Tree, fact: ShortFact) -> List<Bool> {
   claim result.size == tree.size()
   claim every node, flag in result { flag == is_inside(tree, node, fact) }
 
@@ -119,7 +121,7 @@ fn inside_flags(tree: Tree, fact: Fact) -> List<Bool> {
 
 // Says for each node whether one below it has the fact. Children come after their parents, so one
 // pass from the end will do.
-fn contains_flags(tree: Tree, fact: Fact) -> List<Bool> {
+fn contains_flags(tree: Tree, fact: ShortFact) -> List<Bool> {
   claim result.size == tree.size()
   claim every node, flag in result { flag == contains(tree, node, fact) }
 
@@ -139,13 +141,13 @@ fn contains_flags(tree: Tree, fact: Fact) -> List<Bool> {
   flags
 }
 
-spec fn passes_up(tree: Tree, child: Node, node: Int, fact: Fact) -> Bool {
+spec fn passes_up(tree: Tree, child: Node, node: Int, fact: ShortFact) -> Bool {
   child < tree.size()
     and tree.parent(child) == node
     and (tree.has(child, fact) or contains(tree, child, fact))
 }
 
-proof fn contains_through_a_child(tree: Tree, node: Node, fact: Fact) {
+proof fn contains_through_a_child(tree: Tree, node: Node, fact: ShortFact) {
   claim contains(tree, node, fact)
     == any child in 0..tree.size() { passes_up(tree, child, node, fact) }
 
@@ -171,7 +173,7 @@ proof fn below_through_a_child(tree: Tree, lower: Node, node: Node) {
 }
 
 // Says for each node whether it has a group with the first fact, which contains the second.
-fn group_flags(tree: Tree, group_fact: Fact, fact: Fact) -> List<Bool> {
+fn group_flags(tree: Tree, group_fact: ShortFact, fact: ShortFact) -> List<Bool> {
   claim result.size == tree.size()
   claim every node, flag in result {
     flag == (group_of(tree, node, group_fact) is some(group) and contains(tree, group, fact))

@@ -1,8 +1,9 @@
 // What can be said about a node from what it contains, and from what its groups contain.
 import ./ancestry { branch_points, groups_of, is_at_or_below }
-import ./clue { Clue, Fact, Place, RatedClue, Stability }
+import ./clue { Stability }
 import ./evidence { stability_at }
 import ./matching { contains, group_of, holds, is_below }
+import ./short { RatedClue, ShortClue, ShortFact, ShortPlace }
 import ./tree { Node, Tree }
 
 // The most nodes that may be below a node or a group, if a clue is to say what it contains.
@@ -13,22 +14,22 @@ pub spec fn count_below(tree: Tree, node: Int) -> Int {
 }
 
 // Whether a description of the node may use the clue.
-pub spec fn is_in_reach(tree: Tree, node: Int, clue: Clue, reach: Int) -> Bool {
+pub spec fn is_in_reach(tree: Tree, node: Int, clue: ShortClue, reach: Int) -> Bool {
   match clue.place {
     :up(_) | :any_ancestor => true
     :below => count_below(tree, node) <= reach
-    :in_group(name, value) =>
-      group_of(tree, node, :named(name, value)) is some(group) and count_below(tree, group) <= reach
+    :in_group(name) =>
+      group_of(tree, node, :named(name)) is some(group) and count_below(tree, group) <= reach
   }
 }
 
 // If only one node has the group's feature, `inside` that feature says as much, and costs no more.
-pub spec fn is_redundant(tree: Tree, clue: Clue) -> Bool {
-  clue.place is :in_group(name, value) and tree.holders_of(:named(name, value)).size == 1
+pub spec fn is_redundant(tree: Tree, clue: ShortClue) -> Bool {
+  clue.place is :in_group(name) and tree.holders_of(:named(name)).size == 1
 }
 
-spec fn is_nearby(tree: Tree, node: Int, clue: Clue, reach: Int) -> Bool {
-  clue.place is :below | :in_group(_, _)
+spec fn is_nearby(tree: Tree, node: Int, clue: ShortClue, reach: Int) -> Bool {
+  clue.place is :below | :in_group(_)
     and holds(tree, node, clue)
     and is_in_reach(tree, node, clue, reach)
     and not is_redundant(tree, clue)
@@ -38,7 +39,7 @@ spec fn is_nearby(tree: Tree, node: Int, clue: Clue, reach: Int) -> Bool {
 // nearest place first.
 pub fn clues_nearby(tree: Tree, node: Node, reach: Reach) -> List<RatedClue> {
   require node < tree.size()
-  claim every clue: Clue {
+  claim every clue: ShortClue {
     result.any(rated => rated.clue == clue) == is_nearby(tree, node, clue, reach)
   }
 
@@ -61,18 +62,18 @@ pub fn clues_nearby(tree: Tree, node: Node, reach: Reach) -> List<RatedClue> {
   groups = groups_of(tree, node)
   for fact, group in groups {
     invariant is_at_or_below(tree, node, top)
-    invariant every held: Fact {
-      contents.has(held) == (held is :named(_, _) and contains(tree, top, held))
+    invariant every held: ShortFact {
+      contents.has(held) == (held is :named(_) and contains(tree, top, held))
     }
 
-    invariant every clue: Clue {
+    invariant every clue: ShortClue {
       clues.any(rated => rated.clue == clue)
         == (is_nearby(tree, node, clue, reach)
-          and not (clue.place is :in_group(name, value) and _rest.has(:named(name, value))))
+          and not (clue.place is :in_group(name) and _rest.has(:named(name))))
     }
 
     if group.node < highest or tree.holders_of(fact).size == 1 { continue }
-    :named(name, value) = fact else continue
+    :named(name) = fact else continue
 
     // One ancestor is often the group for several features in a row.
     if group.node != top {
@@ -80,7 +81,7 @@ pub fn clues_nearby(tree: Tree, node: Node, reach: Reach) -> List<RatedClue> {
       contents = features_below(tree, points, top)
     }
 
-    add_clues(edit clues, :in_group(name, value), contents, at_most: group.stability)
+    add_clues(edit clues, :in_group(name), contents, at_most: group.stability)
   }
 
   clues
@@ -126,19 +127,19 @@ fn highest_in_reach(points: [Int], reach: Reach) -> Size {
 }
 
 // Returns the named features that are below a node on the path, each with its best rating.
-fn features_below(tree: Tree, points: [Int], step: Node) -> Map<Fact, Stability> {
+fn features_below(tree: Tree, points: [Int], step: Node) -> Map<ShortFact, Stability> {
   require points.size == tree.size()
-  claim every fact: Fact {
+  claim every fact: ShortFact {
     result.has(fact)
-      == (fact is :named(_, _)
+      == (fact is :named(_)
         and any node, point in points { point >= step and tree.has(node, fact) })
   }
 
-  var features = Map<Fact, Stability>()
+  var features = Map<ShortFact, Stability>()
   for node, point in points {
     if point < step { continue }
     for rated in tree.facts(node) {
-      if rated.fact is not :named(_, _) { continue }
+      if rated.fact is not :named(_) { continue }
       edit best = features.get_or_insert(rated.fact, rated.stability)
       best = max(best, rated.stability)
     }
@@ -149,29 +150,27 @@ fn features_below(tree: Tree, points: [Int], step: Node) -> Map<Fact, Stability>
 
 fn add_clues(
   edit clues: List<RatedClue>,
-  place: Place,
-  features: Map<Fact, Stability>,
+  place: ShortPlace,
+  features: Map<ShortFact, Stability>,
   at_most: Stability,
 ) {
-  require every fact, _ in features { fact is :named(_, _) }
-  claim every clue: Clue {
+  require every fact, _ in features { fact is :named(_) }
+  claim every clue: ShortClue {
     clues.any(rated => rated.clue == clue)
       == ((old clues).any(rated => rated.clue == clue)
         or (clue.place == place and features.has(clue.fact)))
   }
 
   for fact, stability in features {
-    clue = Clue { place, fact }
+    clue = ShortClue { place, fact }
     clues.push(RatedClue { clue, stability: stability_at(place, min(stability, at_most)) })
   }
 }
 
 // Nothing is lost by leaving a redundant clue out.
-pub proof fn inside_will_do(tree: Tree, node: Node, other: Int, clue: Clue) {
-  claim if is_redundant(tree, clue)
-      and holds(tree, node, clue)
-      and clue.place is :in_group(name, value) {
+pub proof fn inside_will_do(tree: Tree, node: Node, other: Int, clue: ShortClue) {
+  claim if is_redundant(tree, clue) and holds(tree, node, clue) and clue.place is :in_group(name) {
     holds(tree, other, clue)
-      == holds(tree, other, Clue { place: :any_ancestor, fact: :named(name, value) })
+      == holds(tree, other, ShortClue { place: :any_ancestor, fact: :named(name) })
   }
 }

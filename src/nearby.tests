@@ -3,7 +3,7 @@ import ./tree { Feature }
 fn kind(value: Str, stability: Stability) -> Feature { :named("is", value, stability) }
 
 fn words(tree: Tree, node: Node, reach: Reach) -> List<Text> {
-  clues_nearby(tree, node, reach).map(rated => "{rated.clue} ({rated.stability})")
+  clues_nearby(tree, node, reach).map(rated => "{tree.spell(rated.clue)} ({rated.stability})")
 }
 
 // 0 list

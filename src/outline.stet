@@ -2,10 +2,10 @@
 // This says what a clue means without looking at a `Tree`, and proves that a `Tree` agrees. It's
 // only here for proved.stet.
 import ./address { Address }
-import ./clue { Clue, Fact }
+import ./clue { Clue, Fact, Stability }
 import ./matching { fits, group_of, holds, is_below, is_inside }
 import ./nearby { count_below, is_in_reach }
-import ./tree { Feature, Node, RatedFact, Tree, is_given }
+import ./tree { Feature, Node, Tree, is_given }
 
 pub data Item { parent: Node?, features: List<Feature> }
 
@@ -111,13 +111,15 @@ pub fn Outline.tree(self) -> Tree {
   claim never panics
   claim result.size() == @items.size
   claim every node in 0..@items.size {
-    every clue: Clue { holds(result, node, clue) == @is_true(node, clue) }
+    every clue: Clue {
+      holds(result, node, result.shorten(clue)) == @is_true(node, clue)
+    }
   }
 
   claim every node in 0..@items.size {
     every clue: Clue {
       every reach: Int {
-        is_in_reach(result, node, clue, reach) == @is_in_reach(node, clue, reach)
+        is_in_reach(result, node, result.shorten(clue), reach) == @is_in_reach(node, clue, reach)
       }
     }
   }
@@ -134,7 +136,9 @@ pub fn Outline.tree(self) -> Tree {
   }
 
   prove every node in 0..@items.size {
-    every clue: Clue { holds(built, node, clue) == @is_true(node, clue) }
+    every clue: Clue {
+      holds(built, node, built.shorten(clue)) == @is_true(node, clue)
+    }
   } by {
     clue_agrees(self, built, node, clue)
   }
@@ -150,8 +154,9 @@ pub fn Outline.tree(self) -> Tree {
 // Whether each node of the tree has the parent and the facts of its item.
 spec fn is_copied(outline: Outline, tree: Tree) -> Bool {
   tree.size() <= outline.items.size and every node in 0..tree.size() {
-    tree.parent(node) == outline.items[node].parent
-      and every fact: Fact { tree.has(node, fact) == outline.has(node, fact) }
+    tree.parent(node) == outline.items[node].parent and every fact: Fact {
+      tree.has(node, tree.shorten_fact(fact)) == outline.has(node, fact)
+    }
   }
 }
 
@@ -161,34 +166,35 @@ proof fn facts_agree(outline: Outline, tree: Tree, node: Node) {
   spec item = outline.items[node]
   spec position = outline.items[..node].count(earlier => earlier.parent == item.parent)
 
-  require every rated: RatedFact {
-    tree.facts(node).has(rated) == is_given(rated, item.parent, position, item.features)
-  }
-
-  claim every fact: Fact { tree.has(node, fact) == outline.has(node, fact) }
-
-  prove every feature in item.features {
-    match feature {
-      :named(name, value, stability) =>
-        tree.facts(node).has(RatedFact { fact: :named(name, value), stability })
-      :position(stability) =>
-        tree.facts(node).has(RatedFact { fact: :position(position), stability })
+  require every fact: Fact {
+    every stability: Stability {
+      tree.rates(node, fact, stability)
+        == is_given(fact, stability, item.parent, position, item.features)
     }
   }
 
-  prove if item.parent is none {
-    tree.facts(node).has(RatedFact { fact: :root, stability: 1 })
+  claim every fact: Fact {
+    tree.has(node, tree.shorten_fact(fact)) == outline.has(node, fact)
   }
 
+  prove every feature in item.features {
+    match feature {
+      :named(name, value, stability) => tree.rates(node, :named(name, value), stability)
+      :position(stability) => tree.rates(node, :position(position), stability)
+    }
+  }
+
+  prove if item.parent is none { tree.rates(node, :root, 1) }
+
   prove if not item.features.any(feature => feature is :position(_)) {
-    tree.facts(node).has(RatedFact { fact: :position(position), stability: 1 })
+    tree.rates(node, :position(position), 1)
   }
 }
 
 proof fn clue_agrees(outline: Outline, tree: Tree, node: Node, clue: Clue) {
   require node < tree.size() == outline.items.size and is_copied(outline, tree)
   decreases node
-  claim holds(tree, node, clue) == outline.is_true(node, clue)
+  claim holds(tree, node, tree.shorten(clue)) == outline.is_true(node, clue)
 
   shapes_agree(outline, tree)
   if tree.parent(node) is some(parent) {
@@ -203,7 +209,9 @@ proof fn clue_agrees(outline: Outline, tree: Tree, node: Node, clue: Clue) {
 
 spec fn has_same_ancestors(outline: Outline, tree: Tree, node: Node) -> Bool {
   (every top: Int { is_below(tree, node, top) == outline.descends(node, top) })
-    and every fact: Fact { group_of(tree, node, fact) == outline.group_of(node, fact) }
+    and every fact: Fact {
+      group_of(tree, node, tree.shorten_fact(fact)) == outline.group_of(node, fact)
+    }
 }
 
 proof fn shapes_agree(outline: Outline, tree: Tree) {

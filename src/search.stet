@@ -2,11 +2,12 @@
 import ./address { Address, Description }
 import ./budget { sets_tried, tree_scans }
 import ./cheapest
-import ./clue { Clue, Fact, Place, RatedClue, Stability }
+import ./clue { Clue, Fact, Stability }
 import ./evidence { clues_about }
 import ./greedy { is_solution }
 import ./matching { fits, holds }
 import ./nearby { Reach, clues_nearby, inside_will_do, is_in_reach, is_redundant }
+import ./short { RatedClue, ShortClue, ShortFact, ShortPlace }
 import ./sieve { has_rival, is_rival }
 import ./tree { Node, Tree }
 
@@ -30,6 +31,10 @@ pub spec fn uses_position(clues: [Clue]) -> Bool {
   any clue in clues { clue.fact is :position(_) }
 }
 
+pub spec fn are_in_reach(tree: Tree, target: Node, clues: [Clue], reach: Int) -> Bool {
+  every clue in clues { is_in_reach(tree, target, tree.shorten(clue), reach) }
+}
+
 spec fn has_position(pool: [RatedClue]) -> Bool {
   any rated in pool { rated.clue.fact is :position(_) }
 }
@@ -38,7 +43,7 @@ spec fn has_position(pool: [RatedClue]) -> Bool {
 // node too.
 pub spec fn has_twin(tree: Tree, target: Node, reach: Int) -> Bool {
   any twin in 0..tree.size() {
-    twin != target and every clue: Clue {
+    twin != target and every clue: ShortClue {
       if clue.fact is not :position(_) and is_usable(tree, target, clue, reach) {
         holds(tree, twin, clue)
       }
@@ -46,7 +51,7 @@ pub spec fn has_twin(tree: Tree, target: Node, reach: Int) -> Bool {
   }
 }
 
-spec fn is_usable(tree: Tree, target: Node, clue: Clue, reach: Int) -> Bool {
+spec fn is_usable(tree: Tree, target: Node, clue: ShortClue, reach: Int) -> Bool {
   holds(tree, target, clue) and is_in_reach(tree, target, clue, reach)
 }
 
@@ -70,16 +75,19 @@ pub spec fn mentions(clue: Clue, fact: Fact) -> Bool {
   clue.fact == fact or (clue.place is :in_group(name, value) and fact == :named(name, value))
 }
 
-// Whether each clue that the search didn't pick is at least as likely to last as to change.
-spec fn adds_nothing_flimsy(
-  description: Description,
-  picked: [RatedClue],
-  pool: [RatedClue],
-) -> Bool {
-  every clue in description.clues {
-    (any rated in picked { rated.clue == clue })
-      or any rated in pool { rated.clue == clue and rated.stability >= 50 }
+// The clues of one description, before they're spelled out.
+type Solution = List<RatedClue>
+
+// Whether none of the solutions relies on a fact that the clue does.
+spec fn is_unused(solutions: [Solution], clue: ShortClue) -> Bool {
+  every solution in solutions {
+    every rated in solution { not share_a_fact(rated.clue, clue) }
   }
+}
+
+// Whether each clue that the search didn't pick is at least as likely to last as to change.
+spec fn adds_nothing_flimsy(solution: [RatedClue], picked: [RatedClue]) -> Bool {
+  every rated in solution { picked.has(rated) or rated.stability >= 50 }
 }
 
 pub fn describe(tree: Tree, target: Node, options: Options = Options {}) -> Address {
@@ -89,69 +97,58 @@ pub fn describe(tree: Tree, target: Node, options: Options = Options {}) -> Addr
     if uses_position(each.clues) { has_twin(tree, target, options.reach) }
   }
 
-  claim every each in result.descriptions {
-    every clue in each.clues { is_in_reach(tree, target, clue, options.reach) }
-  }
-
+  claim every each in result.descriptions { are_in_reach(tree, target, each.clues, options.reach) }
   claim are_independent(result.descriptions)
   claim result.descriptions.size <= min(options.max_descriptions, options.budget + 1)
 
-  address_from(first_solution(tree, target, options.reach), options)
+  solutions = solutions_from(first_solution(tree, target, options.reach), options)
+  Address { descriptions: solutions.map(solution => description_of(tree, solution)) }
 }
 
 // Makes the first solution cheaper and looks for more, which is the work that the budget pays for.
-fn address_from(take start: Start, options: Options) -> Address {
-  claim every each in result.descriptions { singles_out(start.tree, start.target, each.clues) }
-  claim every each in result.descriptions {
-    every clue in each.clues { start.pool.any(rated => rated.clue == clue) }
+fn solutions_from(take start: Start, options: Options) -> List<Solution> {
+  claim every each in result { is_solution(start.tree, start.target, start.pool, each) }
+  claim every at, each in result {
+    every rated in each { is_unused(result[..at], rated.clue) }
   }
 
-  claim are_independent(result.descriptions)
-  claim result.descriptions.size <= options.max_descriptions
-  claim result.descriptions.size <= options.budget + 1
+  claim 1 <= result.size <= options.max_descriptions
+  claim result.size <= options.budget + 1
   claim sets_tried() <= options.budget
-  claim tree_scans() <= options.budget + result.descriptions.size
+  claim tree_scans() <= options.budget + result.size
 
   // Every description is given half of what's really left, rounded up, to get cheaper with.
-  claim cheapest.improve.calls.size == result.descriptions.size
+  claim cheapest.improve.calls.size == result.size
   claim before cheapest.improve(tries: share) {
     share == (options.budget - sets_tried()).ceil_div(2)
   }
 
-  claim every at, each in result.descriptions {
-    cheapest.improve.calls[at].result is some(picked)
-      and adds_nothing_flimsy(each, picked, start.pool)
+  claim every at, each in result {
+    cheapest.improve.calls[at].result is some(picked) and adds_nothing_flimsy(each, picked)
   }
 
   tree = start.tree
   target = start.target
   var pool = start.pool, solution = start.chosen
-  var tries = options.budget, descriptions = List<Description>()
+  var tries = options.budget, solutions = List<Solution>()
   loop {
     decreases tries
 
     // There's room for another description, and every one after the first has cost a try.
-    invariant descriptions.size < options.max_descriptions
-      and descriptions.size + tries <= options.budget
+    invariant solutions.size < options.max_descriptions and solutions.size + tries <= options.budget
 
     // The next solution can stand in for the first.
     invariant is_solution(tree, target, pool, solution)
-    invariant every rated in pool { holds(tree, target, rated.clue) }
     invariant sets_tried() + tries == options.budget
-    invariant cheapest.improve.calls.size == descriptions.size
-    invariant tree_scans() + tries <= options.budget + descriptions.size
-    invariant every each in descriptions {
-      every clue in each.clues { (old start.pool).any(rated => rated.clue == clue) }
+    invariant cheapest.improve.calls.size == solutions.size
+    invariant tree_scans() + tries <= options.budget + solutions.size
+    invariant every each in solutions { is_solution(tree, target, old start.pool, each) }
+    invariant every rated in pool {
+      (old start.pool).has(rated) and is_unused(solutions, rated.clue)
     }
 
-    invariant every each in descriptions {
-      every rated in pool { not overlaps(each, rated.clue) }
-    }
-
-    invariant every rated in pool { (old start.pool).has(rated) }
-    invariant every at, each in descriptions {
-      cheapest.improve.calls[at].result is some(picked)
-        and adds_nothing_flimsy(each, picked, old start.pool)
+    invariant every at, each in solutions {
+      cheapest.improve.calls[at].result is some(picked) and adds_nothing_flimsy(each, picked)
     }
 
     // Half of the tries are held back, so that one hard description can't starve the rest.
@@ -162,13 +159,11 @@ fn address_from(take start: Start, options: Options) -> Address {
     tries = held_back + share
 
     chosen = anchored(best, pool)
-    description = description_of(chosen)
-    proof no_rival_means_unique(tree, target, best, description.clues)
-    descriptions.push(description)
+    solutions.push(chosen)
 
     // The loop can end at two places from here on, and the count is the same at both.
-    prove descriptions.size <= options.max_descriptions and descriptions.size <= options.budget + 1
-    if descriptions.size == options.max_descriptions { break }
+    prove solutions.size <= options.max_descriptions and solutions.size <= options.budget + 1
+    if solutions.size == options.max_descriptions { break }
 
     pool = independent_of(chosen, pool)
     solution = greedy.solve(tree, target, pool, max_clues: tries) else break
@@ -176,7 +171,7 @@ fn address_from(take start: Start, options: Options) -> Address {
     tries -= solution.size
   }
 
-  Address { descriptions }
+  solutions
 }
 
 // A name that's rated any lower is likelier to lose the node than to prevent a wrong match.
@@ -191,8 +186,8 @@ fn anchored(chosen: [RatedClue], pool: [RatedClue]) -> List<RatedClue> {
   }
 
   var clues = copy chosen
-  if chosen.all(rated => rated.clue.fact is :named(_, _)) { return clues }
-  for place in [Place.up(0), Place.any_ancestor] {
+  if chosen.all(rated => rated.clue.fact is :named(_)) { return clues }
+  for place in [ShortPlace.up(0), ShortPlace.any_ancestor] {
     anchor = pool.first_where(rated => is_name_at(rated.clue, place)) else continue
     if anchor.stability < min_anchor_stability { continue }
     if not chosen.any(
@@ -205,8 +200,8 @@ fn anchored(chosen: [RatedClue], pool: [RatedClue]) -> List<RatedClue> {
   clues
 }
 
-fn is_name_at(clue: Clue, place: Place) -> Bool {
-  clue.place == place and clue.fact is :named(_, _)
+fn is_name_at(clue: ShortClue, place: ShortPlace) -> Bool {
+  clue.place == place and clue.fact is :named(_)
 }
 
 // Drops the clues about a fact that's been used, wherever they look for it. A feature that's
@@ -220,28 +215,25 @@ fn independent_of(used: [RatedClue], take pool: List<RatedClue>) -> List<RatedCl
   pool
 }
 
-fn share_a_fact(one: Clue, other: Clue) -> Bool {
+fn share_a_fact(one: ShortClue, other: ShortClue) -> Bool {
   one.fact == other.fact
     or is_group_by(one.place, other.fact)
     or is_group_by(other.place, one.fact)
-    or (one.place is :in_group(_, _) and one.place == other.place)
+    or (one.place is :in_group(_) and one.place == other.place)
 }
 
-fn is_group_by(place: Place, fact: Fact) -> Bool {
-  place is :in_group(name, value)
-    and fact is :named(its_name, its_value)
-    and name == its_name
-    and value == its_value
+fn is_group_by(place: ShortPlace, fact: ShortFact) -> Bool {
+  place is :in_group(name) and fact == :named(name)
 }
 
 // What a description may mention. Each of these adds to the one before.
 type Vocabulary = names | depth | positions
 
-table allows(vocabulary: Vocabulary, fact: Fact) -> Bool {
-  _          | :named(_, _) => true
-  :depth     | :root        => true
-  :positions | _            => true
-  _          | _            => false
+table allows(vocabulary: Vocabulary, fact: ShortFact) -> Bool {
+  _          | :named(_) => true
+  :depth     | :root     => true
+  :positions | _         => true
+  _          | _         => false
 }
 
 // The clues that may be used for a target, and some of them that single it out.
@@ -292,7 +284,7 @@ fn pool_of(tree: Tree, target: Node, reach: Reach, vocabulary: Vocabulary) -> Li
     is_usable(tree, target, rated.clue, reach) and allows(vocabulary, rated.clue.fact)
   }
 
-  claim every clue: Clue {
+  claim every clue: ShortClue {
     if is_usable(tree, target, clue, reach)
         and allows(vocabulary, clue.fact)
         and not is_redundant(tree, clue) {
@@ -303,7 +295,7 @@ fn pool_of(tree: Tree, target: Node, reach: Reach, vocabulary: Vocabulary) -> Li
   var pool = List<RatedClue>()
   upward = clues_about(tree, target)
   for clue, stability in upward {
-    invariant every other: Clue {
+    invariant every other: ShortClue {
       pool.any(rated => rated.clue == other)
         == (upward.has(other) and allows(vocabulary, other.fact) and not _rest.has(other))
     }
@@ -317,11 +309,14 @@ fn pool_of(tree: Tree, target: Node, reach: Reach, vocabulary: Vocabulary) -> Li
 }
 
 // A description is as stable as its least stable clue, and that's what its vote weighs.
-fn description_of(chosen: [RatedClue]) -> Description {
+fn description_of(tree: Tree, chosen: [RatedClue]) -> Description {
   require chosen.size > 0
-  claim every rated in chosen { result.clues.has(rated.clue) }
+  claim every rated in chosen {
+    any clue in result.clues { tree.shorten(clue) == rated.clue }
+  }
+
   claim every clue in result.clues {
-    any rated in chosen { rated.clue == clue }
+    any rated in chosen { tree.shorten(clue) == rated.clue }
   }
 
   claim every rated in chosen { result.weight <= rated.stability }
@@ -331,18 +326,12 @@ fn description_of(chosen: [RatedClue]) -> Description {
   for rated in chosen { weight = min(weight, rated.stability) }
 
   // The node's own clues come first, which is how a person would say it.
-  clues = chosen.map(rated => rated.clue).sorted_by(clue => clue.place != :up(0))
+  clues = chosen.map(rated => tree.spell(rated.clue)).sorted_by(clue => clue.place != :up(0))
   Description { clues, weight }
 }
 
-proof fn no_rival_means_unique(tree: Tree, target: Node, enough: [RatedClue], clues: [Clue]) {
-  require not has_rival(tree, target, enough) and fits(tree, target, clues)
-  require every rated in enough { clues.has(rated.clue) }
-  claim singles_out(tree, target, clues)
-}
-
 proof fn rival_is_a_twin(tree: Tree, target: Node, reach: Int, pool: [RatedClue]) {
-  require every clue: Clue {
+  require every clue: ShortClue {
     if is_usable(tree, target, clue, reach)
         and allows(:depth, clue.fact)
         and not is_redundant(tree, clue) {
@@ -353,7 +342,7 @@ proof fn rival_is_a_twin(tree: Tree, target: Node, reach: Int, pool: [RatedClue]
   claim if has_rival(tree, target, pool) { has_twin(tree, target, reach) }
 
   prove every rival in 0..tree.size() {
-    every clue: Clue {
+    every clue: ShortClue {
       if is_rival(tree, target, pool, rival)
           and clue.fact is not :position(_)
           and is_usable(tree, target, clue, reach) {
@@ -370,14 +359,14 @@ proof fn rival_is_a_twin(tree: Tree, target: Node, reach: Int, pool: [RatedClue]
 proof fn has_a_root(tree: Tree, node: Node) {
   require node < tree.size()
   decreases node
-  claim holds(tree, node, Clue { place: :up(0), fact: :root })
-    or holds(tree, node, Clue { place: :any_ancestor, fact: :root })
+  claim holds(tree, node, ShortClue { place: :up(0), fact: :root })
+    or holds(tree, node, ShortClue { place: :any_ancestor, fact: :root })
 
   if tree.parent(node) is some(parent) { has_a_root(tree, parent) }
 }
 
 spec fn can_tell_apart(tree: Tree, node: Node, other: Int) -> Bool {
-  any clue: Clue {
+  any clue: ShortClue {
     clue.place is :up(_) and holds(tree, node, clue) and not holds(tree, other, clue)
   }
 }
@@ -388,7 +377,7 @@ proof fn nodes_differ(tree: Tree, node: Node, other: Node) {
 
   if node != other {
     (levels, fact) = tree.difference(node, other)
-    clue = Clue { place: :up(levels), fact }
+    clue = ShortClue { place: :up(levels), fact }
     prove holds(tree, node, clue) and not holds(tree, other, clue)
   }
 }

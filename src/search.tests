@@ -1,3 +1,4 @@
+import ./clue { Place }
 import ./tree { Feature }
 
 fn named(place: Place, name: Str, value: Str) -> Clue { Clue { place, fact: :named(name, value) } }
@@ -130,8 +131,8 @@ test "making a description cheaper uses half of the budget, rounded up" {
   tree = lettered([90; 8], ["abcdefg"])
   pool = pool_of(tree, 0, 100, :names)
   budget = each(1..=16)
-  address = address_from(Start { tree, target: 0, pool, chosen: pool }, Options { budget })
-  expect address.descriptions[0].clues.size == 9 - (budget + 1) / 2
+  solutions = solutions_from(Start { tree, target: 0, pool, chosen: pool }, Options { budget })
+  expect solutions[0].size == 9 - (budget + 1) / 2
 }
 
 test "a description that's hard to make cheaper leaves budget for the next" {

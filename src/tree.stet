@@ -1,5 +1,6 @@
 // The package's copy of a user's tree: its shape, and what's known about each node.
-import ./clue { Fact, Stability }
+import ./clue { Clue, Fact, Place, Stability }
+import ./short { NameId, ShortClue, ShortFact, ShortPlace }
 
 // Nodes are numbered from 0, in the order that they were added to their tree.
 pub type Node = Size
@@ -7,7 +8,7 @@ pub type Node = Size
 // What a user says about a node. The tree counts positions itself, so `position` only rates one.
 pub type Feature = named(name: Text, value: Text, stability: Stability) | position(Stability)
 
-pub data RatedFact { fact: Fact, stability: Stability }
+pub data RatedFact { fact: ShortFact, stability: Stability }
 
 // The tree's shape is trusted least, unless the user rates it.
 const unrated: Stability = 1
@@ -28,9 +29,21 @@ type Entry {
     if rated.fact is :position(index) { index == @position }
   }
 
-// `holders` lists the nodes that have each fact, so that a pass over the tree compares no text.
-pub type Tree { entries: List<Entry>, root_count: Size, holders: Map<Fact, List<Node>> }
-  claim every fact: Fact {
+// The name and value of each named feature, at the position that's its id.
+type Names = Set<(Text, Text)>
+
+// `holders` lists the nodes that have each fact, so that a pass over the tree looks at no others.
+pub type Tree {
+  entries: List<Entry>,
+  root_count: Size,
+  names: Names,
+  holders: Map<ShortFact, List<Node>>,
+}
+  claim every entry in @entries {
+    every rated in entry.facts { is_known(@names, rated.fact) }
+  }
+
+  claim every fact: ShortFact {
     every node: Node {
       is_listed(@holders, fact, node)
         == (node < @entries.size and @entries[node].facts.any(rated => rated.fact == fact))
@@ -69,7 +82,11 @@ pub type Tree { entries: List<Entry>, root_count: Size, holders: Map<Fact, List<
     if entry.jump is some(jump) { jump.to + jump.levels <= node }
   }
 
-spec fn is_listed(holders: Map<Fact, List<Node>>, fact: Fact, node: Node) -> Bool {
+spec fn is_known(names: Names, fact: ShortFact) -> Bool {
+  if fact is :named(id) { id < names.size } else { true }
+}
+
+spec fn is_listed(holders: Map<ShortFact, List<Node>>, fact: ShortFact, node: Node) -> Bool {
   holders.get(fact) is some(nodes) and nodes.has(node)
 }
 
@@ -86,7 +103,7 @@ spec fn is_jump_via(entries: [Entry], parent: Node, jump: Jump) -> Bool {
 pub fn Tree.new() -> Tree {
   claim result.size() == 0
 
-  Tree { entries: [], root_count: 0, holders: Map() }
+  Tree { entries: [], root_count: 0, names: Set(), holders: Map() }
 }
 
 pub fn Tree.size(self) -> Size { @entries.size }
@@ -98,21 +115,26 @@ internal spec fn Tree.count_under(self, parent: Node?) -> Int {
 
 // Whether a node that's added with this parent, position and features should have a rated fact.
 internal spec fn is_given(
-  rated: RatedFact,
+  fact: Fact,
+  stability: Stability,
   parent: Node?,
   position: Int,
   features: [Feature],
 ) -> Bool {
-  match rated.fact {
-    :named(name, value) => features.has(:named(name, value, rated.stability))
+  match fact {
+    :named(name, value) => features.has(:named(name, value, stability))
     :position(index) => index == position
       and if features.any(feature => feature is :position(_)) {
-        features.has(:position(rated.stability))
+        features.has(:position(stability))
       } else {
-        rated.stability == 1
+        stability == 1
       }
-    :root => parent is none and rated.stability == 1
+    :root => parent is none and stability == 1
   }
+}
+
+internal spec fn Tree.rates(self, node: Node, fact: Fact, stability: Stability) -> Bool {
+  node < @size() and @facts(node).has(RatedFact { fact: @shorten_fact(fact), stability })
 }
 
 // Adds a node as the last child of `parent`, or as a root if that's none.
@@ -123,8 +145,11 @@ pub fn Tree.add(edit self, parent: Node?, features: [Feature]) -> ignorable Node
 
   // The new node has what the caller gave and nothing else, and comes after its earlier siblings.
   claim @parent(result) == parent
-  claim every rated: RatedFact {
-    @facts(result).has(rated) == is_given(rated, parent, (old self).count_under(parent), features)
+  claim every fact: Fact {
+    every stability: Stability {
+      @rates(result, fact, stability)
+        == is_given(fact, stability, parent, (old self).count_under(parent), features)
+    }
   }
 
   claim every other: Node? {
@@ -136,9 +161,16 @@ pub fn Tree.add(edit self, parent: Node?, features: [Feature]) -> ignorable Node
     @parent(node) == (old self).parent(node) and @facts(node) == (old self).facts(node)
   }
 
+  claim every node in 0..result {
+    every fact: Fact {
+      @has(node, @shorten_fact(fact)) == (old self).has(node, (old self).shorten_fact(fact))
+    }
+  }
+
   jump = parent.map(node => @jump_from_child_of(node))
   position = if parent is some(node) { @entries[node].child_count } else { @root_count }
-  facts = facts_from(parent, position, features)
+  list_names(edit @names, features)
+  facts = facts_from(@names, parent, position, features)
   if parent is some(node) { @entries[node].child_count += 1 } else { @root_count += 1 }
 
   list_holder(edit @holders, @entries.size, facts)
@@ -146,8 +178,36 @@ pub fn Tree.add(edit self, parent: Node?, features: [Feature]) -> ignorable Node
   @entries.size - 1
 }
 
-fn list_holder(edit holders: Map<Fact, List<Node>>, holder: Node, facts: [RatedFact]) {
-  claim every fact: Fact {
+fn list_names(edit names: Names, features: [Feature]) {
+  claim (old names).keys().is_prefix_of(names.keys())
+  claim are_listed(names, features)
+
+  for feature in features {
+    if feature is :named(name, value, _) { names.add((name, value)) }
+  }
+}
+
+spec fn are_listed(names: Names, features: [Feature]) -> Bool {
+  every feature in features {
+    if feature is :named(name, value, _) { names.has((name, value)) }
+  }
+}
+
+// A feature that isn't listed gets an id that no node has.
+fn id_in(names: Names, name: Str, value: Str) -> NameId {
+  names.position((name, value)) else names.size
+}
+
+fn short_in(names: Names, fact: Fact) -> ShortFact {
+  match fact {
+    :named(name, value) => :named(id_in(names, name, value))
+    :position(index) => :position(index)
+    :root => :root
+  }
+}
+
+fn list_holder(edit holders: Map<ShortFact, List<Node>>, holder: Node, facts: [RatedFact]) {
+  claim every fact: ShortFact {
     every node: Node {
       is_listed(holders, fact, node)
         == (is_listed(old holders, fact, node)
@@ -170,12 +230,17 @@ fn Tree.jump_from_child_of(self, parent: Node) -> Jump {
   Jump { to: parent, levels: 1 }
 }
 
-fn facts_from(parent: Node?, position: Size, features: [Feature]) -> List<RatedFact> {
-  claim every rated: RatedFact {
-    result.has(rated) == is_given(rated, parent, position, features)
+fn facts_from(names: Names, parent: Node?, position: Size, features: [Feature]) -> List<RatedFact> {
+  claim if are_listed(names, features) {
+    (every rated in result { is_known(names, rated.fact) }) and every fact: Fact {
+      every stability: Stability {
+        result.has(RatedFact { fact: short_in(names, fact), stability })
+          == is_given(fact, stability, parent, position, features)
+      }
+    }
   }
 
-  var facts = features.map(feature => rated_fact(feature, position))
+  var facts = features.map(feature => rated_fact(names, feature, position))
   if not features.any(feature => feature is :position(_)) {
     facts.push(RatedFact { fact: :position(position), stability: unrated })
   }
@@ -184,11 +249,55 @@ fn facts_from(parent: Node?, position: Size, features: [Feature]) -> List<RatedF
   facts
 }
 
-fn rated_fact(feature: Feature, position: Size) -> RatedFact {
+fn rated_fact(names: Names, feature: Feature, position: Size) -> RatedFact {
   match feature {
-    :named(name, value, stability) => RatedFact { fact: :named(name, value), stability }
+    :named(name, value, stability) => RatedFact {
+      fact: :named(id_in(names, name, value)),
+      stability,
+    }
     :position(stability) => RatedFact { fact: :position(position), stability }
   }
+}
+
+internal spec fn Tree.knows(self, fact: ShortFact) -> Bool { is_known(@names, fact) }
+
+internal spec fn Tree.can_spell(self, clue: ShortClue) -> Bool {
+  @knows(clue.fact) and if clue.place is :in_group(id) { @knows(:named(id)) }
+}
+
+internal fn Tree.shorten_fact(self, fact: Fact) -> ShortFact { short_in(@names, fact) }
+
+internal fn Tree.shorten(self, clue: Clue) -> ShortClue {
+  place: ShortPlace = match clue.place {
+    :up(levels) => :up(levels)
+    :any_ancestor => :any_ancestor
+    :below => :below
+    :in_group(name, value) => :in_group(id_in(@names, name, value))
+  }
+
+  ShortClue { place, fact: @shorten_fact(clue.fact) }
+}
+
+// Puts the text back in a clue about this tree's features.
+internal fn Tree.spell(self, clue: ShortClue) -> Clue {
+  require if clue.fact is :named(id) { id < @names.size }
+  require if clue.place is :in_group(id) { id < @names.size }
+  claim @shorten(result) == clue
+
+  place: Place = match clue.place {
+    :up(levels) => :up(levels)
+    :any_ancestor => :any_ancestor
+    :below => :below
+    :in_group(id) => :in_group(@names.key_at(id).0, @names.key_at(id).1)
+  }
+
+  fact: Fact = match clue.fact {
+    :named(id) => :named(@names.key_at(id).0, @names.key_at(id).1)
+    :position(index) => :position(index)
+    :root => :root
+  }
+
+  Clue { place, fact }
 }
 
 internal fn Tree.parent(self, node: Node) -> Node? {
@@ -204,22 +313,23 @@ internal fn Tree.facts(self, node: Node) -> [RatedFact] {
   @entries[node].facts
 }
 
-internal fn Tree.has(self, node: Node, fact: Fact) -> Bool {
+internal fn Tree.has(self, node: Node, fact: ShortFact) -> Bool {
   require node < @size()
   claim if fact is :root { result == (@parent(node) is none) }
+  claim if result { @knows(fact) }
 
   @facts(node).any(rated => rated.fact == fact)
 }
 
 // Returns the nodes that have the fact. One that has it twice is listed twice.
-internal fn Tree.holders_of(self, fact: Fact) -> [Node] {
+internal fn Tree.holders_of(self, fact: ShortFact) -> [Node] {
   claim every node: Node { result.has(node) == (node < @size() and @has(node, fact)) }
 
   if @holders.get(fact) is some(nodes) { nodes } else { [] }
 }
 
 // Says for each node whether it has the fact.
-internal fn Tree.flags(self, fact: Fact) -> List<Bool> {
+internal fn Tree.flags(self, fact: ShortFact) -> List<Bool> {
   claim result.size == @size()
   claim every node in 0..@size() { result[node] == @has(node, fact) }
 
@@ -275,7 +385,7 @@ proof fn jump_is_a_shortcut(tree: Tree, node: Node, levels: Int) {
 }
 
 // Returns a fact that's true some levels above `node`, and not that far above `other`.
-internal spec fn Tree.difference(self, node: Node, other: Node) -> (Int, Fact) {
+internal spec fn Tree.difference(self, node: Node, other: Node) -> (Int, ShortFact) {
   require node < @size() and other < @size() and node != other
   decreases node
   claim 0 <= result.0 <= node

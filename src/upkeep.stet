@@ -2,9 +2,8 @@
 import ./address { Address, Description }
 import ./clue { Clue, Fact }
 import ./matching { nodes_fitting }
-import ./nearby { is_in_reach }
 import ./search {
-  Options, are_independent, describe, has_twin, mentions, singles_out, uses_position,
+  Options, are_in_reach, are_independent, describe, has_twin, mentions, singles_out, uses_position,
 }
 import ./tree { Node, Tree }
 
@@ -86,6 +85,6 @@ fn facts_in(clues: [Clue]) -> List<Fact> {
 
 proof fn a_twin_needs_position(tree: Tree, target: Node, reach: Int, clues: [Clue]) {
   require target < tree.size() and singles_out(tree, target, clues)
-  require every clue in clues { is_in_reach(tree, target, clue, reach) }
+  require are_in_reach(tree, target, clues, reach)
   claim if has_twin(tree, target, reach) { uses_position(clues) }
 }
