@@ -30,6 +30,7 @@ Should `refresh` keep an address that my node still fits, but that breaks rule 1
 - A group clue is about the node's nearest ancestor that has its first feature. It's true if some node below that group, even the node itself, has the second. It's false if there's no group.
 - Those two clues are about named features only, and count as names. They're never added as guards, and don't call for any.
 - `contains` is chosen only if at most `reach` nodes are below the node, and a group clue only if at most that many are below the group. With a reach of 0, neither is.
+- README.md's limit on a group's features counts them as they were listed, so one that's listed twice counts twice. It doesn't count positions, and doesn't apply to `contains`.
 - `contains` has 9/10 of the best rating that its feature has below the node. A group clue has 9/10 of the group's own rating or of the best one below the group, whichever is lower. Both round up.
 - A group clue isn't chosen if only one node has its first feature, since `inside` that feature does as well.
 - A saved address is refused as damaged if it says that a node or a group contains a position or a root.

@@ -83,7 +83,7 @@ Those two addresses still find Milk's row and its button after rows are added or
 - `contains text="Milk"` is true of a node if some node below it, at any depth, has that feature. It has 9/10 of the feature's rating.
 - `in the tag="tr" that contains text="Milk"` is about the node's *group*, which is its nearest ancestor with `tag="tr"`. It's true if some node below the group has the text. It has 9/10 of the lower of the two ratings, and uses up both features.
 
-Both clues count as names, and neither is added as a guard. What a whole page contains says little about one node, so they're chosen only if the node or the group has at most `reach` nodes below it. That never changes what a clue means, so a row that has grown since is still found. With a reach of 0, neither is chosen. Earlier versions of this package can't read an address that has one.
+Both clues count as names, and neither is added as a guard. What a whole page contains says little about one node, so they're chosen only if the node or the group has at most `reach` nodes below it. A group is also out of reach if it and the nodes below it have more than 8 × (`reach` + 1) named features in all, which is 808 by default, and never happens with up to 8 on a node. The reach never changes what a clue means, so a row that has grown since is still found. With a reach of 0, neither is chosen. Earlier versions of this package can't read an address that has one.
 
 There are two limits:
 - **A new wrapper that has the group's feature becomes the group,** which breaks the clue. An input that's `in the tag="div" that contains text="City"` no longer fits once it's wrapped in a `div` of its own.
@@ -114,7 +114,7 @@ The node is usually the one that `find` gave, but may be any, such as the one th
 ## Speed
 With the defaults, `describe` takes about 5 ms on a page of 5,000 nodes, and under 1 ms on a cart of that size. The slowest such page in test/small_pages.stet, whose wrappers are nested 100 deep, takes about 35 ms. It takes a few tenths of a second on 100,000 nodes, and a few seconds on a million. A tree of long chains takes up to ten times as long, and one whose nodes need 15 or more clues up to four times. `find` takes about a tenth of a second on a million nodes. `refresh` takes about as long as `find` if it keeps an address that has no position, and otherwise up to a `find` and a `describe` together.
 
-There's a group clue for each pair of an ancestor's feature and one below it, so time and memory can grow with the square of the reach, or of the number of features on a node. On a varied page of 100,000 nodes, a reach that covers it all takes half a second.
+With the defaults, describing or refreshing in a tree of up to 200 nodes and 20,000 features takes under 2 seconds and 500 MB, and usually a few hundredths of a second. There's a group clue for each pair of an ancestor's feature and one below it, so time and memory can grow with the square of the reach. On a varied page of 100,000 nodes, a reach that covers it all takes half a second.
 
 The slowest case is a long chain of like nodes with an odd one in it, where a description by names can need a clue for each level. The time then grows with the square of the depth, whatever the budget: `describe` takes about a second at 2,000 levels, and 25 seconds at 10,000.
 
@@ -127,7 +127,7 @@ These hold for every tree, budget and reach. None of them says that a match in a
 - Each description matches its node and no other, in the tree that it was made from. In that tree, `find` gives the node back with all of the votes.
 - Sibling position is used only if no list of clues without it, of those that the reach allows, singles out the node. That means the positions that the tree counts, and not one that you pass as a named feature.
 - No two descriptions in an address mention the same feature. A group clue mentions both of its own.
-- No description that `describe` writes says what a node or a group contains if more than `reach` nodes are below it (`describe` in src/search.stet).
+- No description that `describe` writes says what a node or a group contains if more than `reach` nodes are below it, or what a group contains if it has more features than the reach allows (`describe` in src/search.stet).
 - Reordering siblings, anywhere in a tree, never changes which nodes fit a description that has no position in it.
 - A clue is added as a guard only if it's rated 50 or more (`solutions_from` in src/search.stet). The search may still pick a weaker one to single out the node.
 - A tie for the most votes is reported as ambiguous, with exactly the nodes that tied.
@@ -154,6 +154,7 @@ These hold for every tree, budget and reach. None of them says that a match in a
 - An address without clues about contents is saved as in earlier versions, and damaged JSON is refused.
 - How well addresses survive a redesign.
 - Chains of like nodes need only a few clues, and a description of 1,000 clues takes seconds at most. On the pages in test/small_pages.stet, which have 5,000 nodes with up to 8 features each, `describe` takes under 250 ms, and on average a refresh takes about as long as a find and a describe. Both tests allow for a busy machine. The other times above are only measured.
+- The limits of 2 seconds and 500 MB, on trees of several shapes, with values of up to a megabyte (test/wordy_trees.stet).
 - A program made from the example above proves none of this package's claims, even if it has an unrelated one of its own, and its first `stet prove` is quick. With `must only panic explicitly`, that takes under a minute (test/importer.sh).
 - An importer's own proofs go through on a fresh machine, if it claims that these calls end and never panic, or says `must not panic` (test/importer_claims.sh). So does `stet prove deps` (slow/importer_proofs.sh).
 

@@ -13,13 +13,27 @@ pub spec fn count_below(tree: Tree, node: Int) -> Int {
   range_list(0, tree.size()).count(other => is_below(tree, other, node))
 }
 
+// There's a group clue for each pair of a group's feature and one below it. So a group and the
+// nodes below it may only have this many named features for each node that the reach allows there.
+const names_per_node = 8
+
+pub spec fn names_within(tree: Tree, node: Int) -> Int {
+  range_list(0, tree.size())
+    .sum(other => if is_at_or_below(tree, other, node) { tree.name_count(other) } else { 0 })
+}
+
+spec fn is_crowded(tree: Tree, group: Int, reach: Int) -> Bool {
+  names_within(tree, group) > 8 * (reach + 1)
+}
+
 // Whether a description of the node may use the clue.
 pub spec fn is_in_reach(tree: Tree, node: Int, clue: ShortClue, reach: Int) -> Bool {
   match clue.place {
     :up(_) | :any_ancestor => true
     :below => count_below(tree, node) <= reach
-    :in_group(name) =>
-      group_of(tree, node, :named(name)) is some(group) and count_below(tree, group) <= reach
+    :in_group(name) => group_of(tree, node, :named(name)) is some(group)
+      and count_below(tree, group) <= reach
+      and not is_crowded(tree, group, reach)
   }
 }
 
@@ -63,7 +77,10 @@ pub fn clues_nearby(tree: Tree, node: Node, reach: Reach) -> List<RatedClue> {
   for fact, group in groups {
     invariant is_at_or_below(tree, node, top)
     invariant every held: ShortFact {
-      contents.has(held) == (held is :named(_) and contains(tree, top, held))
+      contents.has(held)
+        == (held is :named(_)
+          and contains(tree, top, held)
+          and (top == node or not is_crowded(tree, top, reach)))
     }
 
     invariant every clue: ShortClue {
@@ -78,7 +95,8 @@ pub fn clues_nearby(tree: Tree, node: Node, reach: Reach) -> List<RatedClue> {
     // One ancestor is often the group for several features in a row.
     if group.node != top {
       top = group.node
-      contents = features_below(tree, points, top)
+      is_small = count_names(tree, points, top) <= names_per_node * (i128(reach) + 1)
+      contents = if is_small { features_below(tree, points, top) } else { Map() }
     }
 
     add_clues(edit clues, :in_group(name), contents, at_most: group.stability)
@@ -124,6 +142,21 @@ fn highest_in_reach(points: [Int], reach: Reach) -> Size {
   }
 
   0
+}
+
+// Counts the named features of a node on the path and of those below it.
+fn count_names(tree: Tree, points: [Int], step: Node) -> i128 {
+  require points.size == tree.size()
+  claim if every other, point in points { is_below(tree, other, step) == (point >= step) } {
+    result == names_within(tree, step)
+  }
+
+  var count: i128 = 0
+  for node, point in points {
+    if node == step or point >= step { count += tree.name_count(node) }
+  }
+
+  count
 }
 
 // Returns the named features that are below a node on the path, each with its best rating.

@@ -4,7 +4,7 @@
 import ./address { Address }
 import ./clue { Clue, Fact, Stability }
 import ./matching { fits, group_of, holds, is_below, is_inside }
-import ./nearby { count_below, is_in_reach }
+import ./nearby { count_below, is_in_reach, names_within }
 import ./tree { Feature, Node, Tree, is_given }
 
 pub data Item { parent: Node?, features: List<Feature> }
@@ -37,13 +37,25 @@ pub spec fn Outline.is_in_reach(self, node: Int, clue: Clue, reach: Int) -> Bool
   match clue.place {
     :up(_) | :any_ancestor => true
     :below => @count_below(node) <= reach
-    :in_group(name, value) =>
-      @group_of(node, :named(name, value)) is some(group) and @count_below(group) <= reach
+    :in_group(name, value) => @group_of(node, :named(name, value)) is some(group)
+      and @count_below(group) <= reach
+      and @names_within(group) <= 8 * (reach + 1)
   }
 }
 
 spec fn Outline.count_below(self, node: Int) -> Int {
   range_list(0, @items.size).count(other => @descends(other, node))
+}
+
+// The named features of the node and of those below it, as they were listed.
+spec fn Outline.names_within(self, node: Int) -> Int {
+  range_list(0, @items.size)
+    .sum(other => if other == node or @descends(other, node) { @name_count(other) } else { 0 })
+}
+
+spec fn Outline.name_count(self, node: Int) -> Int {
+  item = @items.get(node) else return 0
+  item.features.count(feature => feature is :named(_, _, _))
 }
 
 spec fn Outline.is_below(self, node: Int, levels: Int, fact: Fact) -> Bool {
@@ -144,7 +156,10 @@ pub fn Outline.tree(self) -> Tree {
   }
 
   proof shapes_agree(self, built)
-  prove every node in 0..@items.size { count_below(built, node) == @count_below(node) } by {
+  prove every node in 0..@items.size {
+    count_below(built, node) == @count_below(node)
+      and names_within(built, node) == @names_within(node)
+  } by {
     counts_agree(self, built, node)
   }
 
@@ -154,9 +169,11 @@ pub fn Outline.tree(self) -> Tree {
 // Whether each node of the tree has the parent and the facts of its item.
 spec fn is_copied(outline: Outline, tree: Tree) -> Bool {
   tree.size() <= outline.items.size and every node in 0..tree.size() {
-    tree.parent(node) == outline.items[node].parent and every fact: Fact {
-      tree.has(node, tree.shorten_fact(fact)) == outline.has(node, fact)
-    }
+    tree.parent(node) == outline.items[node].parent
+      and tree.name_count(node) == outline.name_count(node)
+      and every fact: Fact {
+        tree.has(node, tree.shorten_fact(fact)) == outline.has(node, fact)
+      }
   }
 }
 
@@ -232,6 +249,7 @@ proof fn ancestors_agree(outline: Outline, tree: Tree, node: Node) {
 proof fn counts_agree(outline: Outline, tree: Tree, node: Node) {
   require tree.size() == outline.items.size and is_copied(outline, tree)
   claim count_below(tree, node) == outline.count_below(node)
+  claim names_within(tree, node) == outline.names_within(node)
 
   shapes_agree(outline, tree)
 }

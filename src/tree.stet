@@ -145,6 +145,7 @@ pub fn Tree.add(edit self, parent: Node?, features: [Feature]) -> ignorable Node
 
   // The new node has what the caller gave and nothing else, and comes after its earlier siblings.
   claim @parent(result) == parent
+  claim @name_count(result) == features.count(feature => feature is :named(_, _, _))
   claim every fact: Fact {
     every stability: Stability {
       @rates(result, fact, stability)
@@ -231,6 +232,8 @@ fn Tree.jump_from_child_of(self, parent: Node) -> Jump {
 }
 
 fn facts_from(names: Names, parent: Node?, position: Size, features: [Feature]) -> List<RatedFact> {
+  claim result.count(rated => rated.fact is :named(_))
+    == features.count(feature => feature is :named(_, _, _))
   claim if are_listed(names, features) {
     (every rated in result { is_known(names, rated.fact) }) and every fact: Fact {
       every stability: Stability {
@@ -311,6 +314,13 @@ internal fn Tree.facts(self, node: Node) -> [RatedFact] {
   require node < @size()
 
   @entries[node].facts
+}
+
+// How many named features the node was given.
+internal fn Tree.name_count(self, node: Node) -> Size {
+  require node < @size()
+
+  @facts(node).count(rated => rated.fact is :named(_))
 }
 
 internal fn Tree.has(self, node: Node, fact: ShortFact) -> Bool {

@@ -4,13 +4,14 @@ import random
 
 data Plain { parent: Size?, names: List<(Text, Stability)>, position_rating: Stability }
 
-// There are few names, so that nodes are often alike, and few ratings, so that votes often tie.
+// There are few names, so that nodes are often alike, and few ratings, so that votes often tie. Now
+// and then a node has enough features to put its groups out of a short reach.
 fn random_nodes(edit rng: random.Rng, count: Size) -> List<Plain> {
   ratings: List<Stability> = [1, 40, 80, 80, 90, 100]
   var nodes = List<Plain>()
   for node in 0..count {
     var names = List<(Text, Stability)>()
-    for _ in 0..rng.below(5) {
+    for _ in 0..rng.below(if rng.below(10) == 0 { 40 } else { 5 }) {
       names.push(("{rng.below(5)}", ratings[rng.below(ratings.size)]))
     }
 
@@ -73,10 +74,16 @@ fn ancestors(nodes: [Plain], node: Size) -> List<Size> {
 // The clues that look below `top`. Each rating counts for no more than `cap`.
 fn contents(nodes: [Plain], top: Size, place: Place, cap: Int) -> List<Truth> {
   below = List.filled_by(nodes.size, at => at).filter(at => ancestors(nodes, at).has(top))
-  below.flat_map(at => nodes[at].names).map(((name, own)) => {
+  names = below.flat_map(at => nodes[at].names)
+  var reach = below.size
+  if place is :in_group(_, _) {
+    while nodes[top].names.size + names.size > 8 * (reach + 1) { reach += 1 }
+  }
+
+  names.map(((name, own)) => {
     rating = min(own, cap)
     clue = Clue { place, fact: :named("is", name) }
-    Truth { clue, rating: rating - rating / 10, reach: below.size }
+    Truth { clue, rating: rating - rating / 10, reach }
   })
 }
 

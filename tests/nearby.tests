@@ -76,6 +76,29 @@ test "by default, a group may have 100 nodes below it" {
   expect "{landmark.describe(widened(cart(), row(1), 98), button(1))}" == by_position
 }
 
+fn words(count: Size) -> List<Feature> { List.filled_by(count, at => :named("word", "{at}", 10)) }
+
+test "by default, a group and the nodes below it may have 808 named features" {
+  // Each row has 5 to begin with. The words are on the rows, or in their first cells.
+  on_rows = each(0, 400, 803)
+  for extra in 0..2 {
+    in_cells = [Feature.position(1)] + words(803 - on_rows + extra)
+    tree = table_of([[text("Tea")] + in_cells, [text("Milk")] + in_cells], words(on_rows))
+    first = landmark.describe(tree, button(1)).descriptions[0]
+    expect "{first} ({first.weight})" == if extra == 0 { in_milks_row } else { by_position }
+    expect "{landmark.describe(tree, button(1), Options { reach: 101 })}" == in_milks_row
+    expect "{landmark.describe(tree, row(1))}" == `tag="tr", contains text="Milk" (63)`
+  }
+}
+
+test "a saved group clue still finds its node, and is kept, once the group has too many features" {
+  address = landmark.describe(cart(), button(1))
+  later = table_of([[text("Tea")], [text("Milk")]], on_rows: words(1_000))
+  expect "{landmark.describe(later, button(1))}" == by_position
+  expect landmark.find(later, address) == found(button(1), 63, 63)
+  expect landmark.refresh(later, button(1), address) == address
+}
+
 test "a rival isn't ruled out because its own group is out of reach" {
   tree = widened(cart(["Milk", "Milk"]), row(1), 200)
   address = landmark.describe(tree, button(0))
