@@ -7,13 +7,20 @@ import ./budget { sets_tried, tree_passes, tree_scans }
 import ./checklist { Checklist }
 import ./greedy { is_solution }
 import ./matching { holds }
-import ./short { RatedClue }
+import ./short { RatedClue, ShortClue }
 import ./sieve { Sieve, has_rival }
 import ./tree { Node, Tree }
 
 // A clue costs the odds against its lasting, in percent, plus 1 so that shorter is always cheaper.
 pub fn cost(clues: [RatedClue]) -> Int {
   clues.sum(rated => 1 + 100 * (100 - rated.stability) / rated.stability)
+}
+
+// Whether the clue is a named feature of the target's that no other node has.
+spec fn is_own_name(tree: Tree, target: Node, clue: ShortClue) -> Bool {
+  clue.place == :up(0) and clue.fact is :named(_) and every node in 0..tree.size() {
+    if tree.has(node, clue.fact) { node == target }
+  }
 }
 
 // Spends one of `tries` on each set of clues that it considers. Unless they run out, it returns the
@@ -30,6 +37,11 @@ pub fn improve(
 
   // This follows from the count, but an importer's proof needs to be told.
   claim tries <= old tries
+
+  // However few tries there are, it never costs more than a name that only the target has.
+  claim every rated in pool {
+    if is_own_name(tree, target, rated.clue) { cost(result) <= cost([rated]) }
+  }
 
   trimmed = without_spare_clues(tree, target, start, edit tries)
   cheaper_than(tree, target, pool, cost(trimmed), edit tries) else trimmed

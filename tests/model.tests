@@ -317,6 +317,37 @@ test "on any budget, shape is used only if names won't do, and then it's anchore
   }
 }
 
+// Gives each node up to two names that no other has, and may list one of them twice.
+fn with_own_names(take nodes: List<Plain>, edit rng: random.Rng) -> List<Plain> {
+  for node, edit plain in nodes {
+    for _ in 0..rng.below(3) {
+      plain.names.push(("{node}.{rng.below(2)}", 30 + rng.below(71)))
+    }
+  }
+
+  nodes
+}
+
+test "on any budget, no description costs more than an unused name that only its node has" (
+  seed: u32,
+) {
+  var rng = random.new(seed)
+  nodes = with_own_names(random_nodes(edit rng, 1 + rng.below(14)), edit rng)
+  world = world_of(nodes)
+  for node in 0..nodes.size {
+    for budget in [0, 1 + rng.below(12), 200] {
+      reach = random_reach(edit rng)
+      address = landmark.describe(tree_of(nodes), node, Options { budget, reach })
+      (made, _) = choices(address, usable(nodes, world, node, reach))
+      for choice in made {
+        for own in choice.pool.filter(truth => truth.clue.place == :up(0) and is_name(truth.clue)) {
+          expect not is_unique(world, [own]) or choice.used.sum(price) <= price(own)
+        }
+      }
+    }
+  }
+}
+
 test "the vote on a changed tree agrees with a count by hand" (seed: u32) {
   var rng = random.new(seed)
   nodes = random_nodes(edit rng, 1 + rng.below(14))
