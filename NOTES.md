@@ -20,6 +20,7 @@ Should `refresh` keep an address that my node still fits, but that breaks rule 1
 11. The reach limits which clues are chosen, and never what a clue means, in the first tree or in a later one.
 12. Refreshing a second time, with the same tree, node and options, changes nothing.
 13. My own proofs can rely on describing, finding and refreshing to end without a panic, and I can prove all of the package's claims myself.
+14. At any budget, no description costs more than a named feature of my node's own that no other node has, unless an earlier description used it.
 
 ## Other rules
 - A description's vote weighs as much as its weakest clue. A tie is two or more nodes with the same, highest total.
@@ -40,6 +41,7 @@ Should `refresh` keep an address that my node still fits, but that breaks rule 1
 - A description that uses position or depth also names the node's most stable feature and an ancestor's, if there are any left, even where it would be unique without them. Each is added only if its own clue is rated 50 or more, so an ancestor's feature needs 55. The position's rating makes no difference.
 - A name that the search picks to single out the node is used whatever its rating. If the budget runs out, that may be one that the description could do without.
 - The budget counts the sets of clues that are tried: one for each clue that's added to a later description, one for each attempt to drop a clue, and one for each set that's considered as a cheaper one.
+- Looking up a name that only the node has costs no tries. It replaces what the search found only if it's cheaper, and doesn't add a description once the budget has run out.
 - Making one description cheaper may use half of the budget that's left, rounded up.
 - An address may have fewer descriptions than were asked for, if the features or the budget run out. Position and depth are never used just to get more.
 - A tree may be empty, or have several roots, which count as siblings.

@@ -57,7 +57,7 @@ A feature is `:named(name, value, stability)` or `:position(stability)`. Think o
 ## How it chooses
 A description is a list of clues that must all be true. A clue is about the node (`tag="button"`), any of its ancestors (`inside id="cart"`), a particular one (`child of tag="li"`, `2 levels below a root`), or what the node or its group contains. Named features are used if they can single out the node, then depth, and only then sibling position. A description by depth or position is also given the node's most stable name and an ancestor's, as a guard against a wrong match. Each is added only if its clue is rated 50 or more, which takes 55 for an ancestor's feature.
 
-A clue costs more the less stable it is. The search takes the cheapest description that it can find, sets its features aside, and goes again. `Options { max_descriptions: 3, budget: 2_000, reach: 100 }` are the defaults. The budget counts the sets of clues that are tried. A first, rough description is free, so a budget of 0 still gives an address.
+A clue costs more the less stable it is. The search takes the cheapest description that it can find, sets its features aside, and goes again. `Options { max_descriptions: 3, budget: 2_000, reach: 100 }` are the defaults. The budget counts the sets of clues that are tried. A first, rough description is free, so a budget of 0 still gives an address. Whatever the budget, no description costs more than a name of the node's own that no other node has, unless an earlier description used it.
 
 ## What a node contains, and what's beside it
 In this cart, `tag` is rated 90 and `text` 70. The buttons are all alike, and so are the rows.

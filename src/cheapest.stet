@@ -44,7 +44,28 @@ pub fn improve(
   }
 
   trimmed = without_spare_clues(tree, target, start, edit tries)
-  cheaper_than(tree, target, pool, cost(trimmed), edit tries) else trimmed
+  best = cheaper_than(tree, target, pool, cost(trimmed), edit tries) else trimmed
+
+  // The tries can run out among cheaper sets before they get to such a name. Looking it up is free.
+  name = cheapest_own_name(tree, target, pool) else return best
+  if cost([name]) < cost(best) { [name] } else { best }
+}
+
+fn cheapest_own_name(tree: Tree, target: Node, pool: [RatedClue]) -> RatedClue? {
+  claim if result is some(name) { pool.has(name) and is_own_name(tree, target, name.clue) }
+  claim every rated in pool {
+    if is_own_name(tree, target, rated.clue) {
+      result is some(name) and cost([name]) <= cost([rated])
+    }
+  }
+
+  names = pool.filter(rated => {
+    rated.clue.place == :up(0)
+      and rated.clue.fact is :named(_)
+      and tree.holders_of(rated.clue.fact).all(node => node == target)
+  })
+
+  names.min_by(rated => cost([rated]))
 }
 
 fn without_spare_clues(

@@ -18,13 +18,13 @@ fn clue_for(number: Size) -> RatedClue {
 }
 
 test "each attempt to drop a clue costs a try" {
-  tree = numbered([numbers_below(10), numbers_below(9)])
-  pool = numbers_below(10).map(clue_for)
+  tree = numbered([numbers_below(11), numbers_below(10), [10]])
+  pool = numbers_below(11).map(clue_for)
   given = each(1..=10)
   var tries: Size = given
 
   // The first try shows that the last clue is needed, and each of the others drops one.
-  expect improve(tree, 0, pool, pool, edit tries) == pool[..10 - given] + [pool[9]]
+  expect improve(tree, 0, pool, pool, edit tries) == pool[..11 - given] + [pool[10]]
   expect tries == 0
 }
 

@@ -72,7 +72,7 @@ test "a tree's only node still gets a clue" {
 // Node 0 has the features a, b, c and so on, with these ratings. Each word is a rival's features.
 fn lettered(ratings: [Stability], rivals: [Str]) -> Tree {
   var tree = Tree()
-  for word in ["abcdefgh"[..ratings.size]] + rivals {
+  for word in ["abcdefghi"[..ratings.size]] + rivals {
     tree.add(
       none,
       word.bytes.map(byte => Feature.named("has", "{Char(byte)}", ratings[byte - 'a'])),
@@ -103,7 +103,15 @@ test "of equally stable descriptions, the shortest wins" {
 }
 
 test "with no budget, the greedy description stands" {
-  expect spelled(lettered([90, 90, 85], ["a", "b"]), Options { budget: 0 }) == ["ab"]
+  tree = lettered([90, 90, 85, 100], ["ad", "bd", "abc"])
+  expect spelled(tree)[0] == "cd"
+  expect spelled(tree, Options { budget: 0 }) == ["abd"]
+}
+
+test "with no budget, a name that only the node has is used if it's cheaper" {
+  // Two letters rated 90 cost 24, as does one rated 81.
+  expect spelled(lettered([90, 90, 82], ["a", "b"]), Options { budget: 0 }) == ["c"]
+  expect spelled(lettered([90, 90, 81], ["a", "b"]), Options { budget: 0 }) == ["ab"]
 }
 
 test "descriptions share no feature, and come cheapest first" {
@@ -127,12 +135,12 @@ test "every description but the first has to be paid for" {
 }
 
 test "making a description cheaper uses half of the budget, rounded up" {
-  // Only h is needed. Finding that out takes one try, and dropping each other letter takes another.
-  tree = lettered([90; 8], ["abcdefg"])
+  // Only a and i are needed. It takes one try to keep i, and another to drop each of b to h.
+  tree = lettered([90; 9], ["abcdefgh", "i"])
   pool = pool_of(tree, 0, 100, :names)
   budget = each(1..=16)
   solutions = solutions_from(Start { tree, target: 0, pool, chosen: pool }, Options { budget })
-  expect solutions[0].size == 9 - (budget + 1) / 2
+  expect solutions[0].size == 10 - (budget + 1) / 2
 }
 
 test "a description that's hard to make cheaper leaves budget for the next" {

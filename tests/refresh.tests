@@ -152,7 +152,7 @@ test "an address by position is replaced once a name can single out its node" {
   later.add(0, [tag("input"), :named("id", "r5", 1)])
   saved = landmark.describe(form(), 4)
   expect "{landmark.refresh(later, 4, saved)}" == `id="r5" (1)`
-  expect "{landmark.refresh(later, 4, saved, Options { budget: 0 })}" == `tag="input", id="r5" (1)`
+  expect "{landmark.refresh(later, 4, saved, Options { budget: 0 })}" == `id="r5" (1)`
 }
 
 test "the refresh's own reach decides whether a position is still needed" {
