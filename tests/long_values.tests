@@ -1,0 +1,62 @@
+// A feature whose value is over 1,000 bytes stays out of an address, if other names will do.
+import json
+import landmark { Address, Feature, Match, Node, Options, Stability, Tree }
+
+fn img() -> Feature { :named("tag", "img", 80) }
+
+fn src(value: Str, stability: Stability) -> Feature { :named("src", value, stability) }
+
+fn two_children(first: [Feature], second: [Feature], on_root: [Feature] = []) -> Tree {
+  var tree = Tree.new()
+  tree.add(none, on_root)
+  tree.add(0, first)
+  tree.add(0, second)
+  tree
+}
+
+fn logo(value: Str) -> Tree {
+  two_children([img(), :named("id", "logo", 95), src(value, 70)], [img()])
+}
+
+// The node's address in words, which has to find it with all of the votes.
+fn words(tree: Tree, node: Node, options: Options = Options {}) -> Text {
+  address = landmark.describe(tree, node, options)
+  votes = address.descriptions.sum(each => each.weight)
+  expect landmark.find(tree, address) == :found(Match { node, votes, out_of: votes })
+  "{address}"
+}
+
+test "a long value is left out, even if that leaves one description" {
+  expect words(logo("A".repeat(each(1_001, 1_000_000))), 1) == `id="logo" (95)`
+}
+
+test "a value of 1,000 bytes isn't long" {
+  value = each("A".repeat(1_000), "é".repeat(500))
+  expect words(logo(value), 1) == `id="logo" (95) | src="` + value + `" (70)`
+  expect words(logo(value + "A"), 1) == `id="logo" (95)`
+}
+
+test "a long value is used ahead of position" {
+  (first, second) = ("A".repeat(1_000_000), "B".repeat(1_000_000))
+  tree = two_children([img(), src(first, 90)], [img(), src(second, 90)])
+  expect words(tree, 2) == `src="` + second + `" (90)`
+}
+
+test "the guard is the most stable name that isn't long" {
+  image = [img(), src("A".repeat(1_000_000), 90)]
+  expect words(two_children(image, image), 2) == `position 1, tag="img" (1)`
+}
+
+test "an address that was saved with a long value still reads, votes and is kept" {
+  value = "A".repeat(1_000_000)
+  file = `{"descriptions":[`
+    + `{"clues":[{"place":{"up":0},"fact":{"named":["id","logo"]}}],"weight":95},`
+    + `{"clues":[{"place":{"up":0},"fact":{"named":["src","`
+    + value
+    + `"]}}],"weight":70}]}`
+
+  saved = json.decode<Address>(file)
+  expect json.encode(saved) == file
+  expect landmark.find(logo(value), saved) == :found(Match { node: 1, votes: 165, out_of: 165 })
+  expect landmark.refresh(logo(value), 1, saved) == saved
+}
