@@ -102,6 +102,26 @@ pub proof fn position_is_a_last_resort(tree: Tree, node: Node, options: Options,
   prove not has_twin(tree, node, options.reach)
 }
 
+// If anyone can write a unique description in reach from names of ordinary length, the address has
+// no other kind of clue.
+pub proof fn long_values_are_avoided(tree: Tree, node: Node, options: Options, by_hand: [Clue]) {
+  require node < tree.size() and by_hand.size > 0
+  require singles_out(tree, node, by_hand) and are_ordinary_names(by_hand)
+  require are_in_reach(tree, node, by_hand, options.reach)
+
+  claim if describe(tree, node, options) returns address {
+    every each in address.descriptions { are_ordinary_names(each.clues) }
+  }
+}
+
+spec fn are_ordinary_names(clues: [Clue]) -> Bool {
+  every clue in clues {
+    clue.fact is :named(_, value)
+      and value.size <= 1_000
+      and if clue.place is :in_group(_, group_value) { group_value.size <= 1_000 }
+  }
+}
+
 pub proof fn a_tie_is_never_broken(tree: Tree, address: Address, one: Node, other: Node) {
   require one < other < tree.size()
   require leads(tree, one, address) and leads(tree, other, address)

@@ -4,6 +4,12 @@ import random
 
 data Plain { parent: Size?, names: List<(Text, Stability)>, position_rating: Stability }
 
+// One of the names is just too long, and one is as long as it may be.
+fn random_name(edit rng: random.Rng) -> Text {
+  number = rng.below(6)
+  "{number}".repeat([1, 1, 1, 1, 1_000, 1_001][number])
+}
+
 // There are few names, so that nodes are often alike, and few ratings, so that votes often tie. Now
 // and then a node has enough features to put its groups out of a short reach.
 fn random_nodes(edit rng: random.Rng, count: Size) -> List<Plain> {
@@ -12,7 +18,7 @@ fn random_nodes(edit rng: random.Rng, count: Size) -> List<Plain> {
   for node in 0..count {
     var names = List<(Text, Stability)>()
     for _ in 0..rng.below(if rng.below(10) == 0 { 40 } else { 5 }) {
-      names.push(("{rng.below(5)}", ratings[rng.below(ratings.size)]))
+      names.push((random_name(edit rng), ratings[rng.below(ratings.size)]))
     }
 
     parent = Size.of(rng.below(node + 1) - 1)
@@ -167,6 +173,10 @@ fn has_cheaper(world: World, pool: [Truth], limit: Int) -> Bool {
   false
 }
 
+fn is_long(clue: Clue) -> Bool {
+  facts_in(clue).any(fact => fact is :named(_, value) and value.bytes.size > 1_000)
+}
+
 fn is_position(clue: Clue) -> Bool { clue.fact is :position(_) }
 
 test "every node gets unique, independent descriptions, with position only if it's needed" (
@@ -199,7 +209,9 @@ test "with enough budget, no description by names is cheaper than the first" (se
   world = world_of(nodes)
   for node in 0..nodes.size {
     reach = random_reach(edit rng)
-    names = in_reach(nodes, node, reach).filter(truth => truth.clue.fact is :named(_, _))
+    var names = in_reach(nodes, node, reach).filter(truth => truth.clue.fact is :named(_, _))
+    ordinary = names.filter(truth => not is_long(truth.clue))
+    if is_unique(world, ordinary) { names = ordinary }
     if names.is_empty() or matched(world, names.map(truth => truth.clue)).size > 1 { continue }
 
     options = Options { budget: 1_000_000, reach }
@@ -223,8 +235,8 @@ fn is_unique(world: World, chosen: [Truth]) -> Bool {
   chosen.size > 0 and matched(world, clues_of(chosen)).size == 1
 }
 
-// The clues that an address may use: names if they'll do, or else depth too, or else all of them.
-// Each has the best of its ratings.
+// The clues that an address may use: names that aren't long if they'll do, or else any names, or
+// else depth too, or else all of them. Each has the best of its ratings.
 fn usable(nodes: [Plain], world: World, node: Size, reach: Int) -> List<Truth> {
   known = in_reach(nodes, node, reach)
   var all = List<Truth>()
@@ -235,6 +247,8 @@ fn usable(nodes: [Plain], world: World, node: Size, reach: Int) -> List<Truth> {
   }
 
   names = all.filter(truth => is_name(truth.clue))
+  ordinary = names.filter(truth => not is_long(truth.clue))
+  if is_unique(world, ordinary) { return ordinary }
   if is_unique(world, names) { return names }
   with_depth = all.filter(truth => not is_position(truth.clue))
   if is_unique(world, with_depth) { with_depth } else { all }
@@ -259,10 +273,12 @@ fn choices(address: Address, take pool: List<Truth>) -> (List<Choice>, List<Trut
   (all, pool)
 }
 
-// The most stable names at a place, any of which may anchor a description unless it's likelier to
-// change than to last.
+// The most stable names at a place that aren't long, any of which may anchor a description unless
+// it's likelier to change than to last.
 fn anchors(pool: [Truth], place: Place) -> List<Truth> {
-  names = pool.filter(truth => is_name(truth.clue) and truth.clue.place == place)
+  names = pool.filter(
+    truth => is_name(truth.clue) and not is_long(truth.clue) and truth.clue.place == place
+  )
   best = names.filter(truth => names.all(other => other.rating <= truth.rating))
   best.filter(truth => truth.rating >= 100 - truth.rating)
 }
@@ -313,6 +329,22 @@ test "on any budget, shape is used only if names won't do, and then it's anchore
           expect best.is_empty() or best.any(anchor => choice.used.has(anchor))
         }
       }
+    }
+  }
+}
+
+test "on any budget, a long feature is mentioned only if the other names won't do" (seed: u32) {
+  var rng = random.new(seed)
+  nodes = random_nodes(edit rng, 1 + rng.below(14))
+  world = world_of(nodes)
+  for node in 0..nodes.size {
+    reach = random_reach(edit rng)
+    ordinary =
+      in_reach(nodes, node, reach).filter(truth => is_name(truth.clue) and not is_long(truth.clue))
+    if not is_unique(world, ordinary) { continue }
+    for budget in [0, 1 + rng.below(12), 200] {
+      address = landmark.describe(tree_of(nodes), node, Options { budget, reach })
+      expect not address.descriptions.any(each => each.clues.any(is_long))
     }
   }
 }
