@@ -20,7 +20,8 @@ Should `refresh` keep an address that my node still fits, but that breaks rule 1
 11. The reach limits which clues are chosen, and never what a clue means, in the first tree or in a later one.
 12. Refreshing a second time, with the same tree, node and options, changes nothing.
 13. My own proofs can rely on describing, finding and refreshing to end without a panic, and I can prove all of the package's claims myself.
-14. At any budget, no description costs more than a named feature of my node's own that no other node has, unless an earlier description used it.
+14. At any budget, no description costs more than a named feature of my node's own that no other node has, unless an earlier description used it, or rule 15 keeps it out.
+15. If names of ordinary length can single out my node, describing never uses a long one, in any kind of clue. A long one is never added as a guard.
 
 ## Other rules
 - A description's vote weighs as much as its weakest clue. A tie is two or more nodes with the same, highest total.
@@ -38,7 +39,8 @@ Should `refresh` keep an address that my node still fits, but that breaks rule 1
 - A clue about any ancestor has 9/10 of its feature's stability, and one about the ancestor n levels up has 1/(n + 1) of it. Both round up. Depth is rated 1.
 - A clue of stability s costs 1 + 100 × (100 − s) / s, and a description costs the sum of its clues.
 - A node may have several features of one name. A feature is its name and its value, compared exactly. If it's listed twice, or several ancestors have it, its best rating counts.
-- A description that uses position or depth also names the node's most stable feature and an ancestor's, if there are any left, even where it would be unique without them. Each is added only if its own clue is rated 50 or more, so an ancestor's feature needs 55. The position's rating makes no difference.
+- A description that uses position or depth also names the node's most stable feature that isn't long, and an ancestor's, if there are any left, even where it would be unique without them. Each is added only if its own clue is rated 50 or more, so an ancestor's feature needs 55. The position's rating makes no difference.
+- Only a feature's value can make it long, and not its name. Once the ordinary names have failed, length plays no part in the search, so a description by position may have a long feature where a less stable, short one would do. That one doesn't count as its guard.
 - A name that the search picks to single out the node is used whatever its rating. If the budget runs out, that may be one that the description could do without.
 - The budget counts the sets of clues that are tried: one for each clue that's added to a later description, one for each attempt to drop a clue, and one for each set that's considered as a cheaper one.
 - Looking up a name that only the node has costs no tries. It replaces what the search found only if it's cheaper, and doesn't add a description once the budget has run out.
@@ -47,5 +49,5 @@ Should `refresh` keep an address that my node still fits, but that breaks rule 1
 - A tree may be empty, or have several roots, which count as siblings.
 - The later tree's ratings play no part in a vote. Tied nodes are listed in the order that they were added.
 - `refresh` gives the saved address back exactly as it was if the node still fits every description, unless that would break rule 1, 2 or 5. Otherwise it gives just what `describe` does, with the same options.
-- Keeping an address isn't choosing one. The later tree's ratings, a cheaper description, `max_descriptions` and the budget make no difference, and a kept clue may be out of reach. The refresh's reach only decides whether a position is still needed.
+- Keeping an address isn't choosing one. The later tree's ratings, a cheaper description, `max_descriptions` and the budget make no difference, and a kept clue may be long, or out of reach. The refresh's reach only decides whether a position is still needed.
 - `refresh` takes any node of the tree, whatever `find` would give, and panics on one that isn't there, as `describe` does. It takes no longer than about one find and one describe.

@@ -57,7 +57,9 @@ A feature is `:named(name, value, stability)` or `:position(stability)`. Think o
 ## How it chooses
 A description is a list of clues that must all be true. A clue is about the node (`tag="button"`), any of its ancestors (`inside id="cart"`), a particular one (`child of tag="li"`, `2 levels below a root`), or what the node or its group contains. Named features are used if they can single out the node, then depth, and only then sibling position. A description by depth or position is also given the node's most stable name and an ancestor's, as a guard against a wrong match. Each is added only if its clue is rated 50 or more, which takes 55 for an ancestor's feature.
 
-A clue costs more the less stable it is. The search takes the cheapest description that it can find, sets its features aside, and goes again. `Options { max_descriptions: 3, budget: 2_000, reach: 100 }` are the defaults. The budget counts the sets of clues that are tried. A first, rough description is free, so a budget of 0 still gives an address. Whatever the budget, no description costs more than a name of the node's own that no other node has, unless an earlier description used it.
+A feature is *long* if its value is over 1,000 bytes in UTF-8, as a data URL often is. If the other names can single out the node, its address mentions no long feature, even if that leaves fewer descriptions. Otherwise long features are used like any name, ahead of depth and position. They're never added as guards, so a guard is the most stable name that isn't long.
+
+A clue costs more the less stable it is. The search takes the cheapest description that it can find, sets its features aside, and goes again. `Options { max_descriptions: 3, budget: 2_000, reach: 100 }` are the defaults. The budget counts the sets of clues that are tried. A first, rough description is free, so a budget of 0 still gives an address. Whatever the budget, no description costs more than a name of the node's own that no other node has, unless an earlier description used it, or it's long and so left out.
 
 ## What a node contains, and what's beside it
 In this cart, `tag` is rated 90 and `text` 70. The buttons are all alike, and so are the rows.
@@ -102,7 +104,7 @@ In the simulated redesign in tests/durability.tests, 600 nodes fare like this:
 | A reach of 0 | 492 | 16 | 22 | 70 |
 
 ## How it refreshes
-If the node still fits every description, `refresh` gives the saved address back exactly as it was, so a file in version control doesn't change. That's so whatever the later tree's ratings, and even if describing would now find something cheaper, the address has more descriptions than the options ask for, the budget is 0, or its node or group has outgrown the reach. Otherwise you get just what `describe` gives, with nothing carried over.
+If the node still fits every description, `refresh` gives the saved address back exactly as it was, so a file in version control doesn't change. That's so whatever the later tree's ratings, and even if describing would now find something cheaper, the address has more descriptions than the options ask for, the budget is 0, its node or group has outgrown the reach, or it has a long feature that describing would leave out. Otherwise you get just what `describe` gives, with nothing carried over.
 
 Either way, the result counts as made from the later tree. So an address that the node still fits is replaced too if it breaks a rule there:
 - Another node also fits one of its descriptions.

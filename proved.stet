@@ -3,7 +3,9 @@ import json
 import ./landmark { Address, Clue, Node, Options, Outcome, Tree, describe, find, refresh }
 import ./src/matching { fits }
 import ./src/outline { Outline, order_is_ignored }
-import ./src/search { are_in_reach, are_independent, has_twin, singles_out, uses_position }
+import ./src/search {
+  are_in_reach, are_independent, are_ordinary_names, has_twin, singles_out, uses_position,
+}
 import ./src/upkeep { is_good }
 import ./src/vote { leads, votes_for }
 
@@ -111,14 +113,6 @@ pub proof fn long_values_are_avoided(tree: Tree, node: Node, options: Options, b
 
   claim if describe(tree, node, options) returns address {
     every each in address.descriptions { are_ordinary_names(each.clues) }
-  }
-}
-
-spec fn are_ordinary_names(clues: [Clue]) -> Bool {
-  every clue in clues {
-    clue.fact is :named(_, value)
-      and value.size <= 1_000
-      and if clue.place is :in_group(_, group_value) { group_value.size <= 1_000 }
   }
 }
 

@@ -31,6 +31,14 @@ pub spec fn uses_position(clues: [Clue]) -> Bool {
   any clue in clues { clue.fact is :position(_) }
 }
 
+pub spec fn are_ordinary_names(clues: [Clue]) -> Bool {
+  every clue in clues {
+    clue.fact is :named(_, value)
+      and value.size <= 1_000
+      and if clue.place is :in_group(_, group_value) { group_value.size <= 1_000 }
+  }
+}
+
 pub spec fn are_in_reach(tree: Tree, target: Node, clues: [Clue], reach: Int) -> Bool {
   every clue in clues { is_in_reach(tree, target, tree.shorten(clue), reach) }
 }
@@ -42,12 +50,23 @@ spec fn has_position(pool: [RatedClue]) -> Bool {
 // Whether all that the reach lets us say of the target, apart from positions, is true of another
 // node too.
 pub spec fn has_twin(tree: Tree, target: Node, reach: Int) -> Bool {
+  has_twin_in(tree, target, reach, :depth)
+}
+
+spec fn has_twin_in(tree: Tree, target: Node, reach: Int, vocabulary: Vocabulary) -> Bool {
   any twin in 0..tree.size() {
     twin != target and every clue: ShortClue {
-      if clue.fact is not :position(_) and is_usable(tree, target, clue, reach) {
+      if allows(tree, vocabulary, clue) and is_usable(tree, target, clue, reach) {
         holds(tree, twin, clue)
       }
     }
+  }
+}
+
+// Whether the ordinary names in reach are all true of another node too, or there are none.
+pub spec fn lacks_ordinary_names(tree: Tree, target: Node, reach: Int) -> Bool {
+  has_twin_in(tree, target, reach, :ordinary_names) or every clue: ShortClue {
+    not (is_ordinary_name(tree, clue) and is_usable(tree, target, clue, reach))
   }
 }
 
@@ -85,9 +104,12 @@ spec fn is_unused(solutions: [Solution], clue: ShortClue) -> Bool {
   }
 }
 
-// Whether each clue that the search didn't pick is at least as likely to last as to change.
-spec fn adds_nothing_flimsy(solution: [RatedClue], picked: [RatedClue]) -> Bool {
-  every rated in solution { picked.has(rated) or rated.stability >= 50 }
+// Whether each clue that the search didn't pick is at least as likely to last as to change, and
+// isn't long.
+spec fn has_fit_guards(tree: Tree, solution: [RatedClue], picked: [RatedClue]) -> Bool {
+  every rated in solution {
+    picked.has(rated) or (rated.stability >= 50 and is_ordinary_name(tree, rated.clue))
+  }
 }
 
 pub fn describe(tree: Tree, target: Node, options: Options = Options {}) -> Address {
@@ -98,6 +120,10 @@ pub fn describe(tree: Tree, target: Node, options: Options = Options {}) -> Addr
   }
 
   claim every each in result.descriptions { are_in_reach(tree, target, each.clues, options.reach) }
+  claim every each in result.descriptions {
+    are_ordinary_names(each.clues) or lacks_ordinary_names(tree, target, options.reach)
+  }
+
   claim are_independent(result.descriptions)
   claim result.descriptions.size <= min(options.max_descriptions, options.budget + 1)
 
@@ -124,7 +150,7 @@ fn solutions_from(take start: Start, options: Options) -> List<Solution> {
   }
 
   claim every at, each in result {
-    cheapest.improve.calls[at].result is some(picked) and adds_nothing_flimsy(each, picked)
+    cheapest.improve.calls[at].result is some(picked) and has_fit_guards(start.tree, each, picked)
   }
 
   tree = start.tree
@@ -148,7 +174,7 @@ fn solutions_from(take start: Start, options: Options) -> List<Solution> {
     }
 
     invariant every at, each in solutions {
-      cheapest.improve.calls[at].result is some(picked) and adds_nothing_flimsy(each, picked)
+      cheapest.improve.calls[at].result is some(picked) and has_fit_guards(tree, each, picked)
     }
 
     // Half of the tries are held back, so that one hard description can't starve the rest.
@@ -158,7 +184,7 @@ fn solutions_from(take start: Start, options: Options) -> List<Solution> {
     prove held_back + share <= tries  // Making it cheaper never gains a try.
     tries = held_back + share
 
-    chosen = anchored(best, pool)
+    chosen = anchored(tree, best, pool)
     solutions.push(chosen)
 
     // The loop can end at two places from here on, and the count is the same at both.
@@ -179,19 +205,18 @@ const min_anchor_stability: Stability = 50
 
 // "Position 2" may be unique today only because no other list is that long. So a description that
 // relies on the tree's shape also says what the node is and what it's inside, where it can.
-fn anchored(chosen: [RatedClue], pool: [RatedClue]) -> List<RatedClue> {
+fn anchored(tree: Tree, chosen: [RatedClue], pool: [RatedClue]) -> List<RatedClue> {
   claim result.size >= chosen.size and every rated in chosen { result.has(rated) }
-  claim every rated in result {
-    chosen.has(rated) or (pool.has(rated) and rated.stability >= 50)
-  }
+  claim every rated in result { chosen.has(rated) or pool.has(rated) }
+  claim has_fit_guards(tree, result, chosen)
 
   var clues = copy chosen
   if chosen.all(rated => rated.clue.fact is :named(_)) { return clues }
   for place in [ShortPlace.up(0), ShortPlace.any_ancestor] {
-    anchor = pool.first_where(rated => is_name_at(rated.clue, place)) else continue
+    anchor = pool.first_where(rated => can_anchor(tree, rated.clue, place)) else continue
     if anchor.stability < min_anchor_stability { continue }
     if not chosen.any(
-      rated => is_name_at(rated.clue, place) and rated.stability == anchor.stability
+      rated => can_anchor(tree, rated.clue, place) and rated.stability == anchor.stability
     ) {
       clues.push(anchor)
     }
@@ -200,8 +225,8 @@ fn anchored(chosen: [RatedClue], pool: [RatedClue]) -> List<RatedClue> {
   clues
 }
 
-fn is_name_at(clue: ShortClue, place: ShortPlace) -> Bool {
-  clue.place == place and clue.fact is :named(_)
+fn can_anchor(tree: Tree, clue: ShortClue, place: ShortPlace) -> Bool {
+  clue.place == place and is_ordinary_name(tree, clue)
 }
 
 // Drops the clues about a fact that's been used, wherever they look for it. A feature that's
@@ -227,13 +252,22 @@ fn is_group_by(place: ShortPlace, fact: ShortFact) -> Bool {
 }
 
 // What a description may mention. Each of these adds to the one before.
-type Vocabulary = names | depth | positions
+type Vocabulary = ordinary_names | names | depth | positions
 
-table allows(vocabulary: Vocabulary, fact: ShortFact) -> Bool {
-  _          | :named(_) => true
-  :depth     | :root     => true
-  :positions | _         => true
-  _          | _         => false
+fn allows(tree: Tree, vocabulary: Vocabulary, clue: ShortClue) -> Bool {
+  match vocabulary {
+    :ordinary_names => is_ordinary_name(tree, clue)
+    :names => clue.fact is :named(_)
+    :depth => clue.fact is not :position(_)
+    :positions => true
+  }
+}
+
+// Whether the clue is about a named feature, and mentions none that's long.
+fn is_ordinary_name(tree: Tree, clue: ShortClue) -> Bool {
+  clue.fact is :named(_)
+    and not tree.is_long(clue.fact)
+    and not (clue.place is :in_group(name) and tree.is_long(:named(name)))
 }
 
 // The clues that may be used for a target, and some of them that single it out.
@@ -245,11 +279,15 @@ type Start { tree: read Tree, target: Node, pool: List<RatedClue>, chosen: List<
 fn first_solution(tree: Tree, target: Node, reach: Reach) -> Start {
   require target < tree.size()
   claim identical(result.tree, tree) and result.target == target
-  claim greedy.solve.calls.size <= 3
+  claim greedy.solve.calls.size <= 4
   claim if has_position(result.pool) { has_twin(tree, target, reach) }
   claim every rated in result.pool { is_in_reach(tree, target, rated.clue, reach) }
+  claim every rated in result.pool {
+    is_ordinary_name(tree, rated.clue) or lacks_ordinary_names(tree, target, reach)
+  }
 
-  solve_with(tree, target, reach, :names)
+  solve_with(tree, target, reach, :ordinary_names)
+    else solve_with(tree, target, reach, :names)
     else solve_with(tree, target, reach, :depth)
     else solve_with(tree, target, reach, :positions)
     else panic("no two nodes have the same path of positions from a root")
@@ -257,8 +295,15 @@ fn first_solution(tree: Tree, target: Node, reach: Reach) -> Start {
 
 fn solve_with(tree: Tree, target: Node, reach: Reach, vocabulary: Vocabulary) -> Start? {
   require target < tree.size()
+  claim if vocabulary is :ordinary_names and result is none {
+    lacks_ordinary_names(tree, target, reach)
+  }
+
   claim if vocabulary is :depth and result is none { has_twin(tree, target, reach) }
   claim if vocabulary is :positions { result is not none }
+
+  // This would be the same search as the one by ordinary names, which has failed.
+  if vocabulary is :names and not tree.has_long_names() { return none }
 
   pool = pool_of(tree, target, reach, vocabulary)
   proof has_a_root(tree, target)
@@ -268,10 +313,7 @@ fn solve_with(tree: Tree, target: Node, reach: Reach, vocabulary: Vocabulary) ->
     nodes_differ(tree, target, other)
   }
 
-  if vocabulary is :depth {
-    proof rival_is_a_twin(tree, target, reach, pool)
-  }
-
+  proof rival_is_a_twin(tree, target, reach, vocabulary, pool)
   chosen = try greedy.solve(tree, target, pool)
   Start { tree, target, pool, chosen }
 }
@@ -281,12 +323,12 @@ fn solve_with(tree: Tree, target: Node, reach: Reach, vocabulary: Vocabulary) ->
 fn pool_of(tree: Tree, target: Node, reach: Reach, vocabulary: Vocabulary) -> List<RatedClue> {
   require target < tree.size()
   claim every rated in result {
-    is_usable(tree, target, rated.clue, reach) and allows(vocabulary, rated.clue.fact)
+    is_usable(tree, target, rated.clue, reach) and allows(tree, vocabulary, rated.clue)
   }
 
   claim every clue: ShortClue {
     if is_usable(tree, target, clue, reach)
-        and allows(vocabulary, clue.fact)
+        and allows(tree, vocabulary, clue)
         and not is_redundant(tree, clue) {
       result.any(rated => rated.clue == clue)
     }
@@ -296,14 +338,14 @@ fn pool_of(tree: Tree, target: Node, reach: Reach, vocabulary: Vocabulary) -> Li
   upward = clues_about(tree, target)
   for clue, stability in upward {
     invariant every other: ShortClue {
-      pool.any(rated => rated.clue == other)
-        == (upward.has(other) and allows(vocabulary, other.fact) and not _rest.has(other))
+      pool.any(rated => rated.clue == other) == (upward.has(other) and not _rest.has(other))
     }
 
-    if allows(vocabulary, clue.fact) { pool.push(RatedClue { clue, stability }) }
+    pool.push(RatedClue { clue, stability })
   }
 
   pool.append(clues_nearby(tree, target, reach))
+  pool.retain(rated => allows(tree, vocabulary, rated.clue))
   pool.sort_by_int(rated => -rated.stability)
   pool
 }
@@ -330,21 +372,27 @@ fn description_of(tree: Tree, chosen: [RatedClue]) -> Description {
   Description { clues, weight }
 }
 
-proof fn rival_is_a_twin(tree: Tree, target: Node, reach: Int, pool: [RatedClue]) {
+proof fn rival_is_a_twin(
+  tree: Tree,
+  target: Node,
+  reach: Int,
+  vocabulary: Vocabulary,
+  pool: [RatedClue],
+) {
   require every clue: ShortClue {
     if is_usable(tree, target, clue, reach)
-        and allows(:depth, clue.fact)
+        and allows(tree, vocabulary, clue)
         and not is_redundant(tree, clue) {
       pool.any(rated => rated.clue == clue)
     }
   }
 
-  claim if has_rival(tree, target, pool) { has_twin(tree, target, reach) }
+  claim if has_rival(tree, target, pool) { has_twin_in(tree, target, reach, vocabulary) }
 
   prove every rival in 0..tree.size() {
     every clue: ShortClue {
       if is_rival(tree, target, pool, rival)
-          and clue.fact is not :position(_)
+          and allows(tree, vocabulary, clue)
           and is_usable(tree, target, clue, reach) {
         holds(tree, rival, clue)
       }

@@ -13,6 +13,8 @@ pub data RatedFact { fact: ShortFact, stability: Stability }
 // The tree's shape is trusted least, unless the user rates it.
 const unrated: Stability = 1
 
+const max_ordinary_bytes = 1_000
+
 // A shortcut to the ancestor that's `levels` up.
 type Jump { to: Node, levels: Size } where levels > 0
 
@@ -266,6 +268,15 @@ internal spec fn Tree.knows(self, fact: ShortFact) -> Bool { is_known(@names, fa
 
 internal spec fn Tree.can_spell(self, clue: ShortClue) -> Bool {
   @knows(clue.fact) and if clue.place is :in_group(id) { @knows(:named(id)) }
+}
+
+// Whether it's a feature whose value would make an address bulky, as a data URL would.
+internal fn Tree.is_long(self, fact: ShortFact) -> Bool {
+  fact is :named(id) and id < @names.size and @names.key_at(id).1.size > max_ordinary_bytes
+}
+
+internal fn Tree.has_long_names(self) -> Bool {
+  @names.any(((_, value)) => value.size > max_ordinary_bytes)
 }
 
 internal fn Tree.shorten_fact(self, fact: Fact) -> ShortFact { short_in(@names, fact) }

@@ -47,6 +47,23 @@ test "the guard is the most stable name that isn't long" {
   expect words(two_children(image, image), 2) == `position 1, tag="img" (1)`
 }
 
+test "a long name that the search needs doesn't stand in for a guard" {
+  var tree = Tree.new()
+  for letter in ["A", "B"] {
+    list = tree.add(none, [])
+    for _ in 0..2 {
+      tree.add(list, [:named("tag", "img", 50), src(letter.repeat(1_001), 50), :position(90)])
+    }
+  }
+
+  expect words(tree, 5) == `position 1, src="` + "B".repeat(1_001) + `", tag="img" (50)`
+}
+
+test "an ancestor's long value is no guard either" {
+  on_root = [src("A".repeat(1_001), 100), :named("id", "page", 60)]
+  expect words(two_children([], [], on_root), 2) == `position 1, inside id="page" (1)`
+}
+
 test "an address that was saved with a long value still reads, votes and is kept" {
   value = "A".repeat(1_000_000)
   file = `{"descriptions":[`
