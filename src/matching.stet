@@ -65,8 +65,7 @@ pub fn nodes_fitting(tree: Tree, clues: [Clue]) -> List<Node> {
   nodes
 }
 
-fn narrowed(tree: Tree, nodes: [Node], clue: ShortClue) -> List<Node> {
-  require every node in nodes { node < tree.size() }
+inline fn narrowed(tree: Tree, nodes: [Node], clue: ShortClue) -> List<Node> {
   claim every node in result { nodes.has(node) and holds(tree, node, clue) }
   claim every node in nodes {
     if holds(tree, node, clue) { result.has(node) }

@@ -32,7 +32,7 @@ type Entry {
   }
 
 // The name and value of each named feature, at the position that's its id.
-type Names = Set<(Text, Text)>
+type Names = Map<(Text, Text), ()>
 
 // `holders` lists the nodes that have each fact, so that a pass over the tree looks at no others.
 pub type Tree {
@@ -105,7 +105,7 @@ spec fn is_jump_via(entries: [Entry], parent: Node, jump: Jump) -> Bool {
 pub fn Tree.new() -> Tree {
   claim result.size() == 0
 
-  Tree { entries: [], root_count: 0, names: Set(), holders: Map() }
+  Tree { entries: [], root_count: 0, names: Map(), holders: Map() }
 }
 
 pub fn Tree.size(self) -> Size { @entries.size }
@@ -172,8 +172,7 @@ pub fn Tree.add(edit self, parent: Node?, features: [Feature]) -> ignorable Node
 
   jump = parent.map(node => @jump_from_child_of(node))
   position = if parent is some(node) { @entries[node].child_count } else { @root_count }
-  list_names(edit @names, features)
-  facts = facts_from(@names, parent, position, features)
+  facts = facts_from(edit @names, parent, position, features)
   if parent is some(node) { @entries[node].child_count += 1 } else { @root_count += 1 }
 
   list_holder(edit @holders, @entries.size, facts)
@@ -181,20 +180,8 @@ pub fn Tree.add(edit self, parent: Node?, features: [Feature]) -> ignorable Node
   @entries.size - 1
 }
 
-fn list_names(edit names: Names, features: [Feature]) {
-  claim (old names).keys().is_prefix_of(names.keys())
-  claim are_listed(names, features)
-
-  for feature in features {
-    if feature is :named(name, value, _) { names.add((name, value)) }
-  }
-}
-
-spec fn are_listed(names: Names, features: [Feature]) -> Bool {
-  every feature in features {
-    if feature is :named(name, value, _) { names.has((name, value)) }
-  }
-}
+// Whether each name still has the id that it had.
+spec fn keeps_ids(before: Names, after: Names) -> Bool { before.keys().is_prefix_of(after.keys()) }
 
 // A feature that isn't listed gets an id that no node has.
 fn id_in(names: Names, name: Str, value: Str) -> NameId {
@@ -233,19 +220,33 @@ fn Tree.jump_from_child_of(self, parent: Node) -> Jump {
   Jump { to: parent, levels: 1 }
 }
 
-fn facts_from(names: Names, parent: Node?, position: Size, features: [Feature]) -> List<RatedFact> {
+fn facts_from(
+  edit names: Names,
+  parent: Node?,
+  position: Size,
+  features: [Feature],
+) -> List<RatedFact> {
+  claim keeps_ids(old names, names) and every rated in result { is_known(names, rated.fact) }
   claim result.count(rated => rated.fact is :named(_))
     == features.count(feature => feature is :named(_, _, _))
-  claim if are_listed(names, features) {
-    (every rated in result { is_known(names, rated.fact) }) and every fact: Fact {
-      every stability: Stability {
-        result.has(RatedFact { fact: short_in(names, fact), stability })
-          == is_given(fact, stability, parent, position, features)
-      }
+  claim every fact: Fact {
+    every stability: Stability {
+      result.has(RatedFact { fact: short_in(names, fact), stability })
+        == is_given(fact, stability, parent, position, features)
     }
   }
 
-  var facts = features.map(feature => rated_fact(names, feature, position))
+  var facts = List<RatedFact>()
+  facts.reserve(features.size + 1)
+  for done, feature in features {
+    invariant keeps_ids(old names, names) and facts.size == done
+    invariant every at, rated in facts { stands_for(rated, features[at], position, names) }
+    invariant facts.count(rated => rated.fact is :named(_))
+      == features[..done].count(each => each is :named(_, _, _))
+
+    facts.push(rated_fact(edit names, feature, position))
+  }
+
   if not features.any(feature => feature is :position(_)) {
     facts.push(RatedFact { fact: :position(position), stability: unrated })
   }
@@ -254,21 +255,30 @@ fn facts_from(names: Names, parent: Node?, position: Size, features: [Feature]) 
   facts
 }
 
-fn rated_fact(names: Names, feature: Feature, position: Size) -> RatedFact {
+// A name that's new gets the next id.
+fn rated_fact(edit names: Names, feature: Feature, position: Size) -> RatedFact {
+  claim keeps_ids(old names, names) and stands_for(result, feature, position, names)
+
   match feature {
     :named(name, value, stability) => RatedFact {
-      fact: :named(id_in(names, name, value)),
+      fact: :named(names.position_or_insert((name, value), ())),
       stability,
     }
     :position(stability) => RatedFact { fact: :position(position), stability }
   }
 }
 
-internal spec fn Tree.knows(self, fact: ShortFact) -> Bool { is_known(@names, fact) }
-
-internal spec fn Tree.can_spell(self, clue: ShortClue) -> Bool {
-  @knows(clue.fact) and if clue.place is :in_group(id) { @knows(:named(id)) }
+spec fn stands_for(rated: RatedFact, feature: Feature, position: Size, names: Names) -> Bool {
+  match feature {
+    :named(name, value, stability) => rated.stability == stability
+      and rated.fact is :named(id)
+      and id < names.size
+      and names.key_at(id) == (name, value)
+    :position(stability) => rated == RatedFact { fact: :position(position), stability }
+  }
 }
+
+internal spec fn Tree.knows(self, fact: ShortFact) -> Bool { is_known(@names, fact) }
 
 // Whether it's a feature whose value would make an address bulky, as a data URL would.
 internal fn Tree.is_long(self, fact: ShortFact) -> Bool {
@@ -276,7 +286,7 @@ internal fn Tree.is_long(self, fact: ShortFact) -> Bool {
 }
 
 internal fn Tree.has_long_names(self) -> Bool {
-  @names.any(((_, value)) => value.size > max_ordinary_bytes)
+  @names.any(((_, value), _) => value.size > max_ordinary_bytes)
 }
 
 internal fn Tree.shorten_fact(self, fact: Fact) -> ShortFact { short_in(@names, fact) }
