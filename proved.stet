@@ -4,7 +4,8 @@ import ./landmark { Address, Clue, Node, Options, Outcome, Tree, describe, find,
 import ./src/matching { fits }
 import ./src/outline { Outline, order_is_ignored }
 import ./src/search {
-  are_in_reach, are_independent, are_ordinary_names, has_twin, singles_out, uses_position,
+  are_in_reach, are_independent, are_ordinary_names, has_twin, ordinary_names_will_do, singles_out,
+  uses_position,
 }
 import ./src/upkeep { is_good }
 import ./src/vote { leads, votes_for }
@@ -114,6 +115,8 @@ pub proof fn long_values_are_avoided(tree: Tree, node: Node, options: Options, b
   claim if describe(tree, node, options) returns address {
     every each in address.descriptions { are_ordinary_names(each.clues) }
   }
+
+  ordinary_names_will_do(tree, node, options.reach, by_hand)
 }
 
 pub proof fn a_tie_is_never_broken(tree: Tree, address: Address, one: Node, other: Node) {

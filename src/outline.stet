@@ -194,6 +194,14 @@ proof fn facts_agree(outline: Outline, tree: Tree, node: Node) {
     tree.has(node, tree.shorten_fact(fact)) == outline.has(node, fact)
   }
 
+  prove every fact: Fact {
+    every rated in tree.facts(node) {
+      if rated.fact == tree.shorten_fact(fact) {
+        tree.rates(node, fact, rated.stability) and outline.has(node, fact)
+      }
+    }
+  }
+
   prove every feature in item.features {
     match feature {
       :named(name, value, stability) => tree.rates(node, :named(name, value), stability)

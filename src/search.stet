@@ -372,6 +372,20 @@ fn description_of(tree: Tree, chosen: [RatedClue]) -> Description {
   Description { clues, weight }
 }
 
+pub proof fn ordinary_names_will_do(tree: Tree, target: Node, reach: Int, clues: [Clue]) {
+  require target < tree.size() and clues.size > 0 and are_ordinary_names(clues)
+  require singles_out(tree, target, clues) and are_in_reach(tree, target, clues, reach)
+  claim not lacks_ordinary_names(tree, target, reach)
+
+  prove every clue in clues {
+    is_ordinary_name(tree, tree.shorten(clue))
+      and is_usable(tree, target, tree.shorten(clue), reach)
+  }
+
+  prove is_ordinary_name(tree, tree.shorten(clues[0]))
+  prove not has_twin_in(tree, target, reach, :ordinary_names)
+}
+
 proof fn rival_is_a_twin(
   tree: Tree,
   target: Node,

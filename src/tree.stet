@@ -173,6 +173,7 @@ pub fn Tree.add(edit self, parent: Node?, features: [Feature]) -> ignorable Node
   jump = parent.map(node => @jump_from_child_of(node))
   position = if parent is some(node) { @entries[node].child_count } else { @root_count }
   facts = facts_from(edit @names, parent, position, features)
+  proof new_names_match_no_old_id(old @names, @names)
   if parent is some(node) { @entries[node].child_count += 1 } else { @root_count += 1 }
 
   list_holder(edit @holders, @entries.size, facts)
@@ -182,6 +183,14 @@ pub fn Tree.add(edit self, parent: Node?, features: [Feature]) -> ignorable Node
 
 // Whether each name still has the id that it had.
 spec fn keeps_ids(before: Names, after: Names) -> Bool { before.keys().is_prefix_of(after.keys()) }
+
+proof fn new_names_match_no_old_id(before: Names, after: Names) {
+  require keeps_ids(before, after)
+  claim every fact: Fact {
+    short_in(after, fact) == short_in(before, fact)
+      or not (is_known(before, short_in(after, fact)) or is_known(before, short_in(before, fact)))
+  }
+}
 
 // A feature that isn't listed gets an id that no node has.
 fn id_in(names: Names, name: Str, value: Str) -> NameId {
