@@ -39,11 +39,7 @@ pub fn Checklist.new(tree: Tree, pool: [RatedClue]) -> Checklist {
   claim identical(result.tree, tree) and result.pool == pool
 
   var features = Set<ShortFact>(), checks = List<Check>()
-  for done, rated in pool {
-    invariant checks.size == done
-
-    checks.push(check_for(rated.clue, edit features))
-  }
+  for rated in pool { checks.push(check_for(rated.clue, edit features)) }
 
   Checklist { tree, pool, features, checks }
 }

@@ -277,9 +277,10 @@ pub proof fn order_is_ignored(
     :any_ancestor => ancestors_move(mine, other, moved, node, 0, clue.fact)
     :below => contents_move(mine, other, moved, node, clue.fact)
     :in_group(name, value) => {
-      // The node keeps its group, and the group keeps its contents.
+      // The node keeps its group.
       ancestors_move(mine, other, moved, node, 0, :named(name, value))
       if mine.group_of(node, :named(name, value)) is some(group) {
+        // And the group keeps its contents.
         contents_move(mine, other, moved, group, clue.fact)
       }
     }

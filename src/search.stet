@@ -381,9 +381,6 @@ pub proof fn ordinary_names_will_do(tree: Tree, target: Node, reach: Int, clues:
     is_ordinary_name(tree, tree.shorten(clue))
       and is_usable(tree, target, tree.shorten(clue), reach)
   }
-
-  prove is_ordinary_name(tree, tree.shorten(clues[0]))
-  prove not has_twin_in(tree, target, reach, :ordinary_names)
 }
 
 proof fn rival_is_a_twin(
@@ -414,7 +411,7 @@ proof fn rival_is_a_twin(
   } by {
     // A redundant clue isn't in the pool, but one that's true of just the same nodes is.
     inside_will_do(tree, target, target, clue)
-    inside_will_do(tree, target, rival, clue)
+    inside_will_do(tree, target, rival, clue)  // The rival fits that one, and so this one too.
   }
 }
 

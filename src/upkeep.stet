@@ -1,7 +1,7 @@
 // Decides whether a saved address is still good, and replaces it if it isn't.
 import ./address { Address, Description }
 import ./clue { Clue, Fact }
-import ./matching { nodes_fitting }
+import ./matching { fits, nodes_fitting }
 import ./search {
   Options, are_in_reach, are_independent, describe, has_twin, mentions, singles_out, uses_position,
 }
@@ -44,6 +44,9 @@ fn is_only_match(tree: Tree, target: Node, clues: [Clue]) -> Bool {
   claim if target < tree.size() { result == singles_out(tree, target, clues) }
 
   fitting = nodes_fitting(tree, clues)
+
+  // Without this step, only the longer search finds the proof.
+  prove every node in fitting { node < tree.size() and fits(tree, node, clues) }
   fitting.has(target) and fitting.all(node => node == target)
 }
 
