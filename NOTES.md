@@ -1,10 +1,7 @@
 # Notes
 
 ## Open questions about the spec
-Should `refresh` keep an address that my node still fits, but that breaks rule 1, 2 or 5 in the later tree? Its ticket says to keep any that the node fits, but also that the result counts as made from that tree, and it doesn't lift those rules. So they win, and the node is described again in just these cases:
-- Another node now fits one of the descriptions too (rule 1).
-- The address uses position, and the clues in reach can now single out the node without it (rule 2).
-- Two of its descriptions rely on the same feature, as they can in an address that was edited by hand (rule 5).
+None.
 
 ## Rules that always hold
 1. Every description matches my node, and no other, in the tree that it was made from. A refreshed address counts as made from the later tree, even if it was kept.
@@ -22,6 +19,8 @@ Should `refresh` keep an address that my node still fits, but that breaks rule 1
 13. My own proofs can rely on describing, finding and refreshing to end without a panic, and I can prove all of the package's claims myself.
 14. At any budget, no description costs more than a named feature of my node's own that no other node has, unless an earlier description used it, or rule 15 keeps it out.
 15. If names of ordinary length can single out my node, describing never uses a long one, in any kind of clue. A long one is never added as a guard.
+16. Being unique (rule 1), keeping position as a last resort (rule 2) and being independent (rule 5) all win over keeping a saved address. If one that my node still fits breaks any of them in the later tree, refreshing replaces it.
+17. With the default options, describing or refreshing in a tree of up to 200 nodes and 20,000 features takes under 2 seconds and 500 MB.
 
 ## Other rules
 - A description's vote weighs as much as its weakest clue. A tie is two or more nodes with the same, highest total.
@@ -48,6 +47,6 @@ Should `refresh` keep an address that my node still fits, but that breaks rule 1
 - An address may have fewer descriptions than were asked for, if the features or the budget run out. Position and depth are never used just to get more.
 - A tree may be empty, or have several roots, which count as siblings.
 - The later tree's ratings play no part in a vote. Tied nodes are listed in the order that they were added.
-- `refresh` gives the saved address back exactly as it was if the node still fits every description, unless that would break rule 1, 2 or 5. Otherwise it gives just what `describe` does, with the same options.
+- `refresh` gives the saved address back exactly as it was if the node still fits every description, unless rule 16 forbids it. Otherwise it gives just what `describe` does, with the same options.
 - Keeping an address isn't choosing one. The later tree's ratings, a cheaper description, `max_descriptions` and the budget make no difference, and a kept clue may be long, or out of reach. The refresh's reach only decides whether a position is still needed.
 - `refresh` takes any node of the tree, whatever `find` would give, and panics on one that isn't there, as `describe` does. It takes no longer than about one find and one describe.
