@@ -128,10 +128,12 @@ These hold for every tree, budget and reach. None of them says that a match in a
 **Addresses and votes.**
 - Each description matches its node and no other, in the tree that it was made from. In that tree, `find` gives the node back with all of the votes.
 - Sibling position is used only if no list of clues without it, of those that the reach allows, singles out the node. That means the positions that the tree counts, and not one that you pass as a named feature.
+- If some list of names that aren't long, of those that the reach allows, singles out the node, then `describe` uses only such names, in every kind of clue.
 - No two descriptions in an address mention the same feature. A group clue mentions both of its own.
 - No description that `describe` writes says what a node or a group contains if more than `reach` nodes are below it, or what a group contains if it has more features than the reach allows (`describe` in src/search.stet).
 - Reordering siblings, anywhere in a tree, never changes which nodes fit a description that has no position in it.
-- A clue is added as a guard only if it's rated 50 or more (`solutions_from` in src/search.stet). The search may still pick a weaker one to single out the node.
+- A clue is added as a guard only if it's rated 50 or more, and isn't long (`solutions_from` in src/search.stet). The search may still pick a weaker one to single out the node.
+- On any budget, the clues that the search picks cost no more than any name that's still on offer and that only the node has (`improve` in src/cheapest.stet). That such a name stays on offer until a description uses it, and then brings no guards, is only tested.
 - A tie for the most votes is reported as ambiguous, with exactly the nodes that tied.
 - A match has more votes than any other node. A node is lost exactly when no description matches anything (`find` in src/vote.stet).
 - A node that still fits all of its descriptions is the match, or one of the candidates.
@@ -144,20 +146,20 @@ These hold for every tree, budget and reach. None of them says that a match in a
 - Refreshing a second time, with the same tree, node and options, changes nothing.
 - It describes the node at most once, and does no other searching (`refresh`).
 
-**The budget** (`describe`, and `solutions_from` in src/search.stet). A try is one set of clues that the search considers.
+**The budget** (`describe`, and `solutions_from` in src/search.stet). A try is one set of clues that the search considers. Looking up a name that only the node has isn't one.
 - Past its first, rough description, the search makes no more tries than the budget. It tests at most that many sets against the whole tree, plus one for each description.
 - Making one description cheaper uses at most half of the budget that's left, rounded up.
 - The budget doesn't limit time. A try takes longer in a larger tree, and nothing limits the work on that first, rough description, or how many clues a description has.
 
 **Only tested,** mostly against a plain model. The first three are about what `describe` chooses, and not an address that `refresh` keeps.
 - If the budget allows, each description is the cheapest that's left, apart from its guards. An address then has fewer descriptions than you asked for only if there are no more.
-- Depth, as in `2 levels below a root`, is used only if names won't do. Clues such as `2 levels below tag="form"` and the two about contents count as names. A description by depth or position gets the guards that "How it chooses" gives, and a clue about contents is never one of them.
+- Depth, as in `2 levels below a root`, is used only if names won't do, even long ones. Clues such as `2 levels below tag="form"` and the two about contents count as names. A description by depth or position gets the guards that "How it chooses" gives, and a clue about contents is never one of them.
 - Each clue gets the right rating and cost, and so each description the right weight. The proved rules about votes and guards take those numbers as given.
 - An address without clues about contents is saved as in earlier versions, and damaged JSON is refused.
 - How well addresses survive a redesign.
 - Chains of like nodes need only a few clues, and a description of 1,000 clues takes seconds at most. On the pages in test/small_pages.stet, which have 5,000 nodes with up to 8 features each, `describe` takes under 250 ms, and on average a refresh takes about as long as a find and a describe. Both tests allow for a busy machine. The other times above are only measured.
 - The limits of 2 seconds and 500 MB, on trees of several shapes, with values of up to a megabyte (test/wordy_trees.stet).
-- A program made from the example above proves none of this package's claims, even if it has an unrelated one of its own, and its first `stet prove` is quick. With `must only panic explicitly`, that takes under a minute (test/importer.sh).
+- A program made from the example above has none of this package's claims to prove, even if it has an unrelated one of its own. Its first `stet prove` takes under a minute, even with `must only panic explicitly` (test/importer.sh).
 - An importer's own proofs go through on a fresh machine, if it claims that these calls end and never panic, or says `must not panic` (test/importer_claims.sh). So does `stet prove deps` (slow/importer_proofs.sh).
 
 **Checked at run time:** `add`, `describe` and `refresh` panic if the tree has no node of the number that you pass. They can't tell that a number came from another tree.

@@ -20,6 +20,7 @@ pub data Options {
   budget: Size = 2_000,
 
   // A clue may say what a node or its group contains only if at most this many nodes are below it.
+  // A group and those nodes may also have no more than 8 × (reach + 1) named features in all.
   reach: Reach = 100,
 }
 
