@@ -2,7 +2,7 @@ import ./tree { Feature }
 
 fn kind(value: Str, stability: Stability) -> Feature { :named("is", value, stability) }
 
-fn words(tree: Tree, node: Node, reach: Reach) -> List<Text> {
+fn clue_texts(tree: Tree, node: Node, reach: Reach) -> List<Text> {
   clues_nearby(tree, node, reach).map(rated => "{tree.spell(rated.clue)} ({rated.stability})")
 }
 
@@ -26,7 +26,7 @@ fn sample() -> Tree {
 }
 
 test "a node's nearby clues are about the named features below it, and below its groups" {
-  expect words(sample(), 3, reach: 3) == [
+  expect clue_texts(sample(), 3, reach: 3) == [
     `contains is="icon" (1)`,
     `in the is="row" that contains is="label" (63)`,
     `in the is="row" that contains is="button" (72)`,
@@ -35,9 +35,10 @@ test "a node's nearby clues are about the named features below it, and below its
 }
 
 test "the reach counts all of the nodes below the node or its group" {
-  expect [0, 1, 2, 3, 4, 5, Int.max_value()].map(reach => words(sample(), 3, reach).size)
+  expect [0, 1, 2, 3, 4, 5, Int.max_value()].map(reach => clue_texts(sample(), 3, reach).size)
     == [0, 1, 1, 4, 4, 9, 9]
-  expect words(sample(), 0, reach: 4).is_empty() and words(sample(), 0, reach: 5).size == 5
+  expect clue_texts(sample(), 0, reach: 4).is_empty()
+    and clue_texts(sample(), 0, reach: 5).size == 5
 }
 
 test "a group's own rating counts, and the best of those below it" {
@@ -48,7 +49,7 @@ test "a group's own rating counts, and the best of those below it" {
   tree.add(1, [])
   tree.add(2, [kind("text", first)])
   tree.add(3, [kind("text", second)])
-  expect words(tree, 2, reach: 100)
+  expect clue_texts(tree, 2, reach: 100)
     == [`contains is="text" (90)`, `in the is="panel" that contains is="text" (45)`]
 }
 
@@ -63,9 +64,9 @@ test "a nearby clue's rating is rounded up" {
 }
 
 test "a feature that only one node has makes no group clues" {
-  expect words(sample(), 4, reach: 1).is_empty()
+  expect clue_texts(sample(), 4, reach: 1).is_empty()
 
   var tree = sample()
   tree.add(none, [kind("button", 90)])
-  expect words(tree, 4, reach: 1) == [`in the is="button" that contains is="icon" (1)`]
+  expect clue_texts(tree, 4, reach: 1) == [`in the is="button" that contains is="icon" (1)`]
 }

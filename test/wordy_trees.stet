@@ -3,22 +3,21 @@
 import landmark { Address, Feature, Node, Tree }
 import random
 import unix
+import /tests/helpers { has_every_vote, id }
 
 const time_limit = 2s
 const memory_limit = 500_000_000
 
-fn words(from: Int, count: Size) -> List<Feature> {
+fn word_features(from: Int, count: Size) -> List<Feature> {
   List.filled_by(count, at => Feature.named("word", "{from + at}", 70))
 }
-
-fn id(value: Int) -> Feature { :named("id", "{value}", 95) }
 
 // The root has all of its children's words.
 fn book(words_each: Size) -> Tree {
   var tree = Tree.new()
-  tree.add(none, words(0, 99 * words_each))
+  tree.add(none, word_features(0, 99 * words_each))
   for child in 0..99 {
-    tree.add(0, [id(child)] + words(child * words_each, words_each))
+    tree.add(0, [id("{child}")] + word_features(child * words_each, words_each))
   }
 
   tree
@@ -29,9 +28,9 @@ fn two_chapters() -> Tree {
   var tree = Tree.new()
   tree.add(none, [])
   for _ in 0..2 {
-    chapter = tree.add(0, words(0, 90 * 50))
+    chapter = tree.add(0, word_features(0, 90 * 50))
     for paragraph in 0..90 {
-      tree.add(chapter, [id(tree.size())] + words(paragraph * 50, 50))
+      tree.add(chapter, [id("{tree.size()}")] + word_features(paragraph * 50, 50))
     }
   }
 
@@ -43,7 +42,7 @@ fn two_chains() -> Tree {
   tree.add(none, [])
   for _ in 0..2 {
     var end: Node = 0
-    for depth in 0..99 { end = tree.add(end, words(depth * 100, 100)) }
+    for depth in 0..99 { end = tree.add(end, word_features(depth * 100, 100)) }
   }
 
   tree
@@ -120,9 +119,7 @@ fn measured(name: Str, tree: Tree, node: Node) -> Address {
   _ = Stdout.flush()
   if time >= time_limit or memory >= memory_limit { panic("that's over the limit") }
 
-  is_found = landmark.find(tree, address) is :found(winner)
-    and winner.node == node
-    and winner.votes == winner.out_of
+  is_found = has_every_vote(tree, node, address)
   if not is_found or refreshed != address { panic("the address isn't good in its own tree") }
   address
 }

@@ -1,50 +1,40 @@
 // A feature whose value is over 1,000 bytes stays out of an address, if other names will do.
 import json
 import landmark { Address, Feature, Match, Node, Options, Stability, Tree }
+import ./helpers { has_every_vote, id, twins, two_children }
 
 fn img() -> Feature { :named("tag", "img", 80) }
 
 fn src(value: Str, stability: Stability) -> Feature { :named("src", value, stability) }
 
-fn two_children(first: [Feature], second: [Feature], on_root: [Feature] = []) -> Tree {
-  var tree = Tree.new()
-  tree.add(none, on_root)
-  tree.add(0, first)
-  tree.add(0, second)
-  tree
-}
-
-fn logo(value: Str) -> Tree {
-  two_children([img(), :named("id", "logo", 95), src(value, 70)], [img()])
-}
+fn logo(value: Str) -> Tree { two_children([img(), id("logo"), src(value, 70)], [img()]) }
 
 // The node's address in words, which has to find it with all of the votes.
-fn words(tree: Tree, node: Node, options: Options = Options {}) -> Text {
+fn address_text(tree: Tree, node: Node, options: Options = Options {}) -> Text {
   address = landmark.describe(tree, node, options)
-  votes = address.descriptions.sum(each => each.weight)
-  expect landmark.find(tree, address) == :found(Match { node, votes, out_of: votes })
+  expect has_every_vote(tree, node, address)
   "{address}"
 }
 
 test "a long value is left out, even if that leaves one description" {
-  expect words(logo("A".repeat(each(1_001, 1_000_000))), 1) == `id="logo" (95)`
+  expect address_text(logo("A".repeat(each(1_001, 1_000_000))), 1) == `id="logo" (95)`
 }
 
 test "a value of 1,000 bytes isn't long" {
   value = each("A".repeat(1_000), "é".repeat(500))
-  expect words(logo(value), 1) == `id="logo" (95) | src="` + value + `" (70)`
-  expect words(logo(value + "A"), 1) == `id="logo" (95)`
+  expect address_text(logo(value), 1) == `id="logo" (95) | src="` + value + `" (70)`
+  expect address_text(logo(value + "A"), 1) == `id="logo" (95)`
 }
 
 test "a long value is used ahead of position" {
   (first, second) = ("A".repeat(1_000_000), "B".repeat(1_000_000))
   tree = two_children([img(), src(first, 90)], [img(), src(second, 90)])
-  expect words(tree, 2) == `src="` + second + `" (90)`
+  expect address_text(tree, 2) == `src="` + second + `" (90)`
 }
 
 test "the guard is the most stable name that isn't long" {
   image = [img(), src("A".repeat(1_000_000), 90)]
-  expect words(two_children(image, image), 2) == `position 1, tag="img" (1)`
+  expect address_text(twins(image), 2) == `position 1, tag="img" (1)`
 }
 
 test "a long name that the search needs doesn't stand in for a guard" {
@@ -56,12 +46,12 @@ test "a long name that the search needs doesn't stand in for a guard" {
     }
   }
 
-  expect words(tree, 5) == `position 1, src="` + "B".repeat(1_001) + `", tag="img" (50)`
+  expect address_text(tree, 5) == `position 1, src="` + "B".repeat(1_001) + `", tag="img" (50)`
 }
 
 test "an ancestor's long value is no guard either" {
   on_root = [src("A".repeat(1_001), 100), :named("id", "page", 60)]
-  expect words(two_children([], [], on_root), 2) == `position 1, inside id="page" (1)`
+  expect address_text(twins([], on_root), 2) == `position 1, inside id="page" (1)`
 }
 
 test "an address that was saved with a long value still reads, votes and is kept" {

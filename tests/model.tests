@@ -1,6 +1,7 @@
 // Compares the package with a slow, plain model that calls none of its code.
 import landmark { Address, Clue, Fact, Feature, Match, Options, Outcome, Place, Stability, Tree }
 import random
+import ./helpers { has_every_vote }
 
 data Plain { parent: Size?, names: List<(Text, Stability)>, position_rating: Stability }
 
@@ -418,9 +419,7 @@ test "an address without positions keeps all of its votes when siblings are reor
     address = landmark.describe(tree_of(nodes), node, options)
     if address.descriptions.any(each => each.clues.any(is_position)) { continue }
 
-    votes = address.descriptions.sum(each => each.weight)
-    expect landmark.find(tree_of(later), address)
-      == :found(Match { node: moved[node], votes, out_of: votes })
+    expect has_every_vote(tree_of(later), moved[node], address)
   }
 }
 

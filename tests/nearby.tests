@@ -1,39 +1,14 @@
 // Nodes that are known by what they contain, or by what's beside them.
 import json
 import landmark { Address, Feature, Match, Node, Options, Outcome, Tree }
-
-fn tag(value: Str) -> Feature { :named("tag", value, 90) }
-
-fn text(value: Str) -> Feature { :named("text", value, 70) }
+import ./helpers { button, by_position, cart, in_milks_row, row, table_of, tag, text }
 
 fn found(node: Node, votes: Int, out_of: Int) -> Outcome { :found(Match { node, votes, out_of }) }
-
-// Rows are added one after another, with four nodes in each.
-fn row(index: Size) -> Node { 1 + 4 * index }
-
-fn button(index: Size) -> Node { row(index) + 3 }
-
-// Each list has the features of a row's first cell, apart from its tag.
-fn table_of(items: [List<Feature>], on_rows: [Feature] = []) -> Tree {
-  var tree = Tree.new()
-  tree.add(none, [tag("table")])
-  for item in items {
-    line = tree.add(0, on_rows + [tag("tr")])
-    tree.add(line, item + [tag("td")])
-    tree.add(tree.add(line, [tag("td")]), [tag("button")])
-  }
-
-  tree
-}
-
-fn cart(items: [Str] = ["Tea", "Milk", "Jam"]) -> Tree { table_of(items.map(item => [text(item)])) }
 
 fn widened(take tree: Tree, parent: Node, cells: Size) -> Tree {
   for _ in 0..cells { tree.add(parent, [tag("td")]) }
   tree
 }
-
-const in_milks_row = `tag="button", in the tag="tr" that contains text="Milk" (63)`
 
 test "a button is known by the text in its row, wherever the row goes" {
   address = json.decode<Address>(json.encode(landmark.describe(cart(), button(1))))
@@ -65,8 +40,6 @@ test "a group that was in reach is still found once it has grown" {
   expect landmark.find(widened(cart(), row(1), 500), address) == found(button(1), 63, 63)
 }
 
-const by_position = `tag="button", 2 levels below position 1, inside tag="td" (1)`
-
 test "position is used if the group is out of reach" {
   expect "{landmark.describe(cart(), button(1), Options { reach: each(2, 0) })}" == by_position
 }
@@ -76,14 +49,16 @@ test "by default, a group may have 100 nodes below it" {
   expect "{landmark.describe(widened(cart(), row(1), 98), button(1))}" == by_position
 }
 
-fn words(count: Size) -> List<Feature> { List.filled_by(count, at => :named("word", "{at}", 10)) }
+fn word_features(count: Size) -> List<Feature> {
+  List.filled_by(count, at => :named("word", "{at}", 10))
+}
 
 test "by default, a group and the nodes below it may have 808 named features" {
   // Each row has 5 to begin with. The words are on the rows, or in their first cells.
   on_rows = each(0, 400, 803)
   for extra in 0..2 {
-    in_cells = [Feature.position(1)] + words(803 - on_rows + extra)
-    tree = table_of([[text("Tea")] + in_cells, [text("Milk")] + in_cells], words(on_rows))
+    in_cells = [Feature.position(1)] + word_features(803 - on_rows + extra)
+    tree = table_of([[text("Tea")] + in_cells, [text("Milk")] + in_cells], word_features(on_rows))
     first = landmark.describe(tree, button(1)).descriptions[0]
     expect "{first} ({first.weight})" == if extra == 0 { in_milks_row } else { by_position }
     expect "{landmark.describe(tree, button(1), Options { reach: 101 })}" == in_milks_row
@@ -93,7 +68,7 @@ test "by default, a group and the nodes below it may have 808 named features" {
 
 test "a saved group clue still finds its node, and is kept, once the group has too many features" {
   address = landmark.describe(cart(), button(1))
-  later = table_of([[text("Tea")], [text("Milk")]], on_rows: words(1_000))
+  later = table_of([[text("Tea")], [text("Milk")]], on_rows: word_features(1_000))
   expect "{landmark.describe(later, button(1))}" == by_position
   expect landmark.find(later, address) == found(button(1), 63, 63)
   expect landmark.refresh(later, button(1), address) == address

@@ -1,5 +1,6 @@
 // A name that only one node has isn't passed over for a costlier description.
-import landmark { Address, Feature, Match, Node, Options, Tree }
+import landmark { Feature, Options, Tree }
+import ./helpers { has_every_vote, id }
 
 // Row i is node i. Its flags are more stable than its name, but it takes many to single it out.
 fn rows(has_ids: Bool = false) -> Tree {
@@ -12,16 +13,11 @@ fn rows(has_ids: Bool = false) -> Tree {
       features.push(:named("f{flag}", if is_odd { "yes" } else { "no" }, 90))
     }
 
-    if has_ids { features.push(:named("id", "r{row}", 95)) }
+    if has_ids { features.push(id("r{row}")) }
     tree.add(0, features)
   }
 
   tree
-}
-
-fn has_every_vote(tree: Tree, node: Node, address: Address) -> Bool {
-  votes = address.descriptions.sum(each => each.weight)
-  landmark.find(tree, address) == :found(Match { node, votes, out_of: votes })
 }
 
 test "a row's first description is its name alone" {

@@ -3,12 +3,7 @@ import json
 import landmark { Address, Clue, Description, Feature, Match, Node, Options, Place, Tree }
 import sim
 import tasks
-
-fn tag(value: Str) -> Feature { :named("tag", value, 90) }
-
-fn text(value: Str) -> Feature { :named("text", value, 70) }
-
-fn id(value: Str) -> Feature { :named("id", value, 95) }
+import ./helpers { button, by_position, cart, id, in_milks_row, row, tag, text }
 
 const back: Node = 1
 const pay: Node = 2
@@ -85,26 +80,9 @@ test "an address is replaced if another node now fits one of its descriptions" {
     == `id="pay" (95) | tag="button", text="Pay" (70)`
 }
 
-// Rows are added one after another, with four nodes in each.
-fn row(index: Size) -> Node { 1 + 4 * index }
-
-fn button(index: Size) -> Node { row(index) + 3 }
-
-fn cart(items: [Str] = ["Tea", "Milk", "Jam"]) -> Tree {
-  var tree = Tree.new()
-  tree.add(none, [tag("table")])
-  for item in items {
-    line = tree.add(0, [tag("tr")])
-    tree.add(line, [tag("td"), text(item)])
-    tree.add(tree.add(line, [tag("td")]), [tag("button")])
-  }
-
-  tree
-}
-
 test "an address is kept although its group has outgrown the reach" {
   saved = landmark.describe(cart(), button(1))
-  expect "{saved}" == `tag="button", in the tag="tr" that contains text="Milk" (63)`
+  expect "{saved}" == in_milks_row
 
   var later = cart(["Eggs", "Tea", "Milk", "Jam"])
   for _ in 0..500 { later.add(row(2), [tag("td")]) }
@@ -157,10 +135,9 @@ test "an address by position is replaced once a name can single out its node" {
 
 test "the refresh's own reach decides whether a position is still needed" {
   saved = landmark.describe(cart(), button(1), Options { reach: 0 })
-  expect "{saved}" == `tag="button", 2 levels below position 1, inside tag="td" (1)`
+  expect "{saved}" == by_position
   expect landmark.refresh(cart(), button(1), saved, Options { reach: 2 }) == saved
-  expect "{landmark.refresh(cart(), button(1), saved, Options { reach: 3 })}"
-    == `tag="button", in the tag="tr" that contains text="Milk" (63)`
+  expect "{landmark.refresh(cart(), button(1), saved, Options { reach: 3 })}" == in_milks_row
 }
 
 // Nodes with no features, each under the parent that's listed for it.
