@@ -21,16 +21,17 @@ pub fn twins(on_each: [Feature], on_root: [Feature] = []) -> Tree {
   two_children(on_each, on_each, on_root)
 }
 
-// Each list has the features of a row's first cell, apart from its tag. The second has a button.
+// Adds a row to a table. Its first cell has the item's features, and its second has a button.
+pub fn add_row(edit tree: Tree, item: [Feature], on_row: [Feature] = []) {
+  line = tree.add(0, on_row + [tag("tr")])
+  tree.add(line, item + [tag("td")])
+  tree.add(tree.add(line, [tag("td")]), [tag("button")])
+}
+
 pub fn table_of(items: [List<Feature>], on_rows: [Feature] = []) -> Tree {
   var tree = Tree.new()
   tree.add(none, [tag("table")])
-  for item in items {
-    line = tree.add(0, on_rows + [tag("tr")])
-    tree.add(line, item + [tag("td")])
-    tree.add(tree.add(line, [tag("td")]), [tag("button")])
-  }
-
+  for item in items { add_row(edit tree, item, on_rows) }
   tree
 }
 

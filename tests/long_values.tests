@@ -1,7 +1,9 @@
 // A feature whose value is over 1,000 bytes stays out of an address, if other names will do.
 import json
 import landmark { Address, Feature, Match, Node, Options, Stability, Tree }
-import ./helpers { has_every_vote, id, twins, two_children }
+import ./helpers {
+  button, cart, has_every_vote, id, in_milks_row, table_of, text, twins, two_children,
+}
 
 fn img() -> Feature { :named("tag", "img", 80) }
 
@@ -24,6 +26,21 @@ test "a value of 1,000 bytes isn't long" {
   value = each("A".repeat(1_000), "é".repeat(500))
   expect address_text(logo(value), 1) == `id="logo" (95) | src="` + value + `" (70)`
   expect address_text(logo(value + "A"), 1) == `id="logo" (95)`
+}
+
+test "a feature's name doesn't make it long" {
+  name = "n".repeat(2_000)
+  tree = two_children([img(), id("logo"), :named(name, "x", 70)], [img()])
+  expect address_text(tree, 1) == `id="logo" (95) | ` + name + `="x" (70)`
+}
+
+test "a group clue has a long value only if no other name will do" {
+  (a, b, c) = ("A".repeat(1_001), "B".repeat(1_001), "C".repeat(1_001))
+  expect address_text(cart([a, b, c]), button(1)) == in_milks_row.replace("Milk", b)
+
+  with_sku = table_of([[text(a)], [text(b), :named("sku", "m1", 40)], [text(c)]])
+  expect address_text(with_sku, button(1))
+    == `tag="button", in the tag="tr" that contains sku="m1" (36)`
 }
 
 test "a long value is used ahead of position" {

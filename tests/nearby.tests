@@ -1,7 +1,7 @@
 // Nodes that are known by what they contain, or by what's beside them.
 import json
 import landmark { Address, Feature, Match, Node, Options, Outcome, Tree }
-import ./helpers { button, by_position, cart, in_milks_row, row, table_of, tag, text }
+import ./helpers { add_row, button, by_position, cart, in_milks_row, row, table_of, tag, text }
 
 fn found(node: Node, votes: Int, out_of: Int) -> Outcome { :found(Match { node, votes, out_of }) }
 
@@ -26,6 +26,18 @@ test "a button is still found inside a new wrapper" {
   later.add(line, [tag("td"), text("Milk")])
   wrapped = later.add(later.add(later.add(line, [tag("td")]), [tag("span")]), [tag("button")])
   expect landmark.find(later, landmark.describe(cart(), button(1))) == found(wrapped, 63, 63)
+}
+
+test "a wrong button gets every vote if Milk moves to its row, and refreshing keeps the address" {
+  var later = table_of([])
+  line = later.add(0, [tag("tr")])
+  for item in ["Tea", "Milk"] { later.add(line, [tag("td"), text(item)]) }
+  teas_button = later.add(later.add(line, [tag("td")]), [tag("button")])
+  add_row(edit later, [text("Jam")])
+
+  address = landmark.describe(cart(), button(1))
+  expect landmark.find(later, address) == found(teas_button, 63, 63)
+  expect landmark.refresh(later, teas_button, address) == address
 }
 
 test "a row is known by the text that it contains" {
@@ -64,6 +76,12 @@ test "by default, a group and the nodes below it may have 808 named features" {
     expect "{landmark.describe(tree, button(1), Options { reach: 101 })}" == in_milks_row
     expect "{landmark.describe(tree, row(1))}" == `tag="tr", contains text="Milk" (63)`
   }
+}
+
+test "a feature counts toward that limit each time that it's listed" {
+  (times, expected) = each((803, in_milks_row), (804, by_position))
+  tree = cart(on_rows: List.filled(times, Feature.named("class", "x", 10)))
+  expect "{landmark.describe(tree, button(1))}" == expected
 }
 
 test "a saved group clue still finds its node, and is kept, once the group has too many features" {
