@@ -2,13 +2,7 @@
 # Proves an importer's claims about one small tree, and then all of the package's claims from inside
 # that importer, as a fresh machine would. It takes a few minutes. Run it from the project's top.
 set -eu
-
-package=$PWD
-scratch=$(mktemp -d)
-trap 'rm -rf "$scratch"' EXIT
-
-stet new "$scratch/app" tool empty > /dev/null
-cd "$scratch/app"
+. test/support/new_importer.sh
 
 # Takes a claim, and the address to find.
 write_program() {
@@ -28,9 +22,6 @@ END
 }
 
 described='landmark.describe(tree, node)'
-write_program 'never panics' "$described"
-stet add "$package" tools/landmark
-
 for address in "$described" "landmark.refresh(tree, node, $described)"; do
   for claim in 'never panics' 'terminates'; do
     write_program "$claim" "$address"

@@ -3,16 +3,10 @@
 # program as a fresh machine would. It fails if that's slow, or if it proves any of the package's
 # claims without a `must` line.
 set -eu
+. test/support/new_importer.sh
 
-package=$PWD
-scratch=$(mktemp -d)
-trap 'rm -rf "$scratch"' EXIT
-
-stet new "$scratch/app" tool empty > /dev/null
-cd "$scratch/app"
 sed -n '/^```stet$/,/^```$/p' "$package/README.md" | grep -v '^```' > "$scratch/example"
 cp "$scratch/example" src/main.stet
-stet add "$package" tools/landmark
 
 # With no cache this takes under 10 seconds, so the limit leaves room for a slow or busy machine.
 stet prove --fresh --time-limit 60

@@ -2,13 +2,8 @@
 # Proves a program that relies on every call ending without a panic, whatever it's given. An importer
 # gets none of proofs/found/, so this fails if a proof only goes through with what's saved there.
 set -eu
+. test/support/new_importer.sh
 
-package=$PWD
-scratch=$(mktemp -d)
-trap 'rm -rf "$scratch"' EXIT
-
-stet new "$scratch/app" tool empty > /dev/null
-cd "$scratch/app"
 cat > src/main.stet << 'END'
 must not panic
 
@@ -38,5 +33,4 @@ fn main() {
 }
 END
 
-stet add "$package" tools/landmark
 stet prove --thorough --fresh

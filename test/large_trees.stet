@@ -2,6 +2,7 @@
 // took.
 import landmark { Feature, Node, Options, Tree }
 import random
+import ./support/features { noisy_features, varied_features }
 
 const size = 100_000
 
@@ -23,22 +24,13 @@ fn parent_of(shape: Shape, node: Node, edit rng: random.Rng) -> Node {
 
 fn features_of(shape: Shape, node: Node, edit rng: random.Rng) -> List<Feature> {
   match shape {
-    :page => {
-      var features: List<Feature> = [
-        :named("tag", "{rng.below(12)}", 85),
-        :named("class", "{rng.below(200)}", 40),
-        :named("text", "{rng.below(5_000)}", 60),
-      ]
-
-      if rng.below(20) == 0 { features.push(:named("id", "{node}", 95)) }
-      features
-    }
+    :page => varied_features(node, edit rng)
     :list => match node % 3 {
       1 => [:named("tag", "li", 85)]
       2 => [:named("text", "item {node}", 60)]
       else => [:named("tag", "button", 85)]
     }
-    :noise => List.filled_by(8, bit => Feature.named("bit {bit}", "{rng.below(2)}", 90))
+    :noise => noisy_features(edit rng)
     :flat | :binary | :chain | :two_chains | :comb => [:named("tag", "div", 85)]
   }
 }

@@ -2,32 +2,17 @@
 // also compares refreshing with a find and a describe.
 import landmark { Address, Feature, Node, Tree }
 import random
+import /tests/helpers { has_every_vote, tag }
+import ./support/features { noisy_features, varied_features }
 
 const size = 5_000
 
-// README.md says 50 ms, so this leaves room for a slow or busy machine.
+// The slowest of these pages takes about 35 ms, so this leaves room for a slow or busy machine.
 const time_limit = 250ms
 
 // The cards and the wrappers come in blocks of 100 nodes, which is as much as the reach allows.
 // Wrappers are the hardest case, since each one is a group for all of those inside it.
 type Shape = varied | noise | cart | cards | equal_cards | wrappers | equal_wrappers
-
-fn tag(value: Str) -> Feature { :named("tag", value, 90) }
-
-fn varied_features(node: Node, edit rng: random.Rng) -> List<Feature> {
-  var features: List<Feature> = [
-    :named("tag", "{rng.below(12)}", 85),
-    :named("class", "{rng.below(200)}", 40),
-    :named("text", "{rng.below(5_000)}", 60),
-  ]
-
-  if rng.below(20) == 0 { features.push(:named("id", "{node}", 95)) }
-  features
-}
-
-fn noise(edit rng: random.Rng) -> List<Feature> {
-  List.filled_by(8, bit => Feature.named("bit {bit}", "{rng.below(2)}", 90))
-}
 
 fn add_row(edit tree: Tree) {
   row = tree.add(0, [tag("tr"), :named("class", "row", 50)])
@@ -56,7 +41,7 @@ fn page_of(shape: Shape) -> Tree {
   while tree.size() < size {
     match shape {
       :varied => tree.add(rng.below(tree.size()), varied_features(tree.size(), edit rng))
-      :noise => tree.add(rng.below(tree.size()), noise(edit rng))
+      :noise => tree.add(rng.below(tree.size()), noisy_features(edit rng))
       :cart => add_row(edit tree)
       :cards => add_block(edit tree, edit rng, spread: 10, is_equal: false)
       :equal_cards => add_block(edit tree, edit rng, spread: 10, is_equal: true)
@@ -91,7 +76,7 @@ fn main() -> u8 {
     var longest = 0s, refreshing = 0s, allowed = 0s
     for node in 0..size by 111 {
       address = landmark.describe(tree, node)
-      if not (landmark.find(tree, address) is :found(winner) and winner.node == node) {
+      if not has_every_vote(tree, node, address) {
         panic("node {node} wasn't found in its own tree")
       }
 
