@@ -204,30 +204,6 @@ test "every node gets unique, independent descriptions, with position only if it
   }
 }
 
-test "with enough budget, no description by names is cheaper than the first" (seed: u32) {
-  var rng = random.new(seed)
-  nodes = random_nodes(edit rng, 1 + rng.below(14))
-  world = world_of(nodes)
-  for node in 0..nodes.size {
-    reach = random_reach(edit rng)
-    var names = in_reach(nodes, node, reach).filter(truth => truth.clue.fact is :named(_, _))
-    ordinary = names.filter(truth => not is_long(truth.clue))
-    if is_unique(world, ordinary) { names = ordinary }
-    if names.is_empty() or matched(world, names.map(truth => truth.clue)).size > 1 { continue }
-
-    options = Options { budget: 1_000_000, reach }
-    first = landmark.describe(tree_of(nodes), node, options).descriptions[0]
-    used = first.clues.filter_map(clue => {
-      copy names.filter(truth => truth.clue == clue).max_by(truth => truth.rating)
-    })
-
-    expect used.size == first.clues.size
-    expect used.map(truth => truth.rating).min() == first.weight
-    expect not has_cheaper(world, names, used.sum(price))
-    expect has_cheaper(world, names, used.sum(price) + 1)
-  }
-}
-
 fn clues_of(truths: [Truth]) -> List<Clue> { truths.map(truth => truth.clue) }
 
 fn is_name(clue: Clue) -> Bool { clue.fact is :named(_, _) }
@@ -309,7 +285,10 @@ test "with enough budget, each description is the cheapest that's left, until no
     expect made.size == options.max_descriptions or not is_unique(world, left)
     for choice in made {
       expect cores(choice).any(core => {
-        is_unique(world, core) and not has_cheaper(world, choice.pool, core.sum(price))
+        // The last part checks the model, which has to find the description itself.
+        is_unique(world, core)
+          and not has_cheaper(world, choice.pool, core.sum(price))
+          and has_cheaper(world, choice.pool, core.sum(price) + 1)
       })
     }
   }
