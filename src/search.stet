@@ -181,18 +181,18 @@ fn solutions_from(take start: Start, options: Options) -> List<Solution> {
     // Half of the tries are held back, so that one hard description can't starve the rest.
     held_back = tries / 2
     var share: Size = tries - held_back
-    best = cheapest.improve(tree, target, pool, solution, edit share)
+    picked = cheapest.improve(tree, target, pool, solution, edit share)
     prove held_back + share <= tries  // Making it cheaper never gains a try.
     tries = held_back + share
 
-    chosen = anchored(tree, best, pool)
-    solutions.push(chosen)
+    guarded = with_guards(tree, picked, pool)
+    solutions.push(guarded)
 
     // The loop can end at two places from here on, and the count is the same at both.
     prove solutions.size <= options.max_descriptions and solutions.size <= options.budget + 1
     if solutions.size == options.max_descriptions { break }
 
-    pool = independent_of(chosen, pool)
+    pool = independent_of(guarded, pool)
     solution = greedy.solve(tree, target, pool, max_clues: tries) else break
     prove 0 < solution.size <= tries  // And another description costs at least one.
     tries -= solution.size
@@ -202,31 +202,31 @@ fn solutions_from(take start: Start, options: Options) -> List<Solution> {
 }
 
 // A name that's rated any lower is likelier to lose the node than to prevent a wrong match.
-const min_anchor_stability: Stability = 50
+const min_guard_stability: Stability = 50
 
 // "Position 2" may be unique today only because no other list is that long. So a description that
 // relies on the tree's shape also says what the node is and what it's inside, where it can.
-fn anchored(tree: Tree, chosen: [RatedClue], pool: [RatedClue]) -> List<RatedClue> {
-  claim result.size >= chosen.size and every rated in chosen { result.has(rated) }
-  claim every rated in result { chosen.has(rated) or pool.has(rated) }
-  claim has_fit_guards(tree, result, chosen)
+fn with_guards(tree: Tree, picked: [RatedClue], pool: [RatedClue]) -> List<RatedClue> {
+  claim result.size >= picked.size and every rated in picked { result.has(rated) }
+  claim every rated in result { picked.has(rated) or pool.has(rated) }
+  claim has_fit_guards(tree, result, picked)
 
-  var clues = copy chosen
-  if chosen.all(rated => rated.clue.fact is :named(_)) { return clues }
+  var clues = copy picked
+  if picked.all(rated => rated.clue.fact is :named(_)) { return clues }
   for place in [ShortPlace.up(0), ShortPlace.any_ancestor] {
-    anchor = pool.first_where(rated => can_anchor(tree, rated.clue, place)) else continue
-    if anchor.stability < min_anchor_stability { continue }
-    if not chosen.any(
-      rated => can_anchor(tree, rated.clue, place) and rated.stability == anchor.stability
+    guard = pool.first_where(rated => can_guard(tree, rated.clue, place)) else continue
+    if guard.stability < min_guard_stability { continue }
+    if not picked.any(
+      rated => can_guard(tree, rated.clue, place) and rated.stability == guard.stability
     ) {
-      clues.push(anchor)
+      clues.push(guard)
     }
   }
 
   clues
 }
 
-fn can_anchor(tree: Tree, clue: ShortClue, place: ShortPlace) -> Bool {
+fn can_guard(tree: Tree, clue: ShortClue, place: ShortPlace) -> Bool {
   clue.place == place and is_ordinary_name(tree, clue)
 }
 
@@ -352,24 +352,24 @@ fn pool_of(tree: Tree, target: Node, reach: Reach, vocabulary: Vocabulary) -> Li
 }
 
 // A description is as stable as its least stable clue, and that's what its vote weighs.
-fn description_of(tree: Tree, chosen: [RatedClue]) -> Description {
-  require chosen.size > 0
-  claim every rated in chosen {
+fn description_of(tree: Tree, solution: [RatedClue]) -> Description {
+  require solution.size > 0
+  claim every rated in solution {
     any clue in result.clues { tree.shorten(clue) == rated.clue }
   }
 
   claim every clue in result.clues {
-    any rated in chosen { tree.shorten(clue) == rated.clue }
+    any rated in solution { tree.shorten(clue) == rated.clue }
   }
 
-  claim every rated in chosen { result.weight <= rated.stability }
-  claim any rated in chosen { result.weight == rated.stability }
+  claim every rated in solution { result.weight <= rated.stability }
+  claim any rated in solution { result.weight == rated.stability }
 
-  var weight = chosen[0].stability
-  for rated in chosen { weight = min(weight, rated.stability) }
+  var weight = solution[0].stability
+  for rated in solution { weight = min(weight, rated.stability) }
 
   // The node's own clues come first, which is how a person would say it.
-  clues = chosen.map(rated => tree.spell(rated.clue)).sorted_by(clue => clue.place != :up(0))
+  clues = solution.map(rated => tree.spell(rated.clue)).sorted_by(clue => clue.place != :up(0))
   Description { clues, weight }
 }
 

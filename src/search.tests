@@ -48,7 +48,7 @@ test "a position stays unique when another list grows as long" {
   expect matching.nodes_fitting(tree, clues) == [4]
 }
 
-test "a position is anchored by the most stable name, even if it comes with a flimsier one" {
+test "a position is guarded by the most stable name, even if it comes with a flimsier one" {
   var tree = Tree()
   for color in ["red", "blue"] {
     list = tree.add(none, [])

@@ -6,7 +6,7 @@ import ./generators {
 }
 import ./helpers { has_every_vote }
 import ./model {
-  Verdict, anchors, choices, clues_of, cores, election, facts_in, has_cheaper, in_reach, is_long,
+  Verdict, choices, clues_of, cores, election, facts_in, guards, has_cheaper, in_reach, is_long,
   is_name, is_position, is_unique, matched, price, usable, verdict, world_of,
 }
 
@@ -55,7 +55,7 @@ test "with enough budget, each description is the cheapest that's left, until no
   }
 }
 
-test "on any budget, shape is used only if names won't do, and then it's anchored" (seed: u32) {
+test "on any budget, shape is used only if names won't do, and then it's guarded" (seed: u32) {
   var rng = random.new(seed)
   nodes = random_nodes(edit rng, 1 + rng.below(14))
   world = world_of(nodes)
@@ -66,8 +66,8 @@ test "on any budget, shape is used only if names won't do, and then it's anchore
       (made, _) = choices(address, usable(nodes, world, node, reach))
       for choice in made.filter(choice => not clues_of(choice.used).all(is_name)) {
         for place in [Place.up(0), Place.any_ancestor] {
-          best = anchors(choice.pool, place)
-          expect best.is_empty() or best.any(anchor => choice.used.has(anchor))
+          best = guards(choice.pool, place)
+          expect best.is_empty() or best.any(guard => choice.used.has(guard))
         }
       }
     }

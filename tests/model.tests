@@ -174,9 +174,9 @@ pub fn has_cheaper(world: World, pool: [Truth], limit: Int) -> Bool {
   false
 }
 
-// The most stable names at a place that aren't long, any of which may anchor a description unless
+// The most stable names at a place that aren't long, any of which may guard a description unless
 // it's likelier to change than to last.
-pub fn anchors(pool: [Truth], place: Place) -> List<Truth> {
+pub fn guards(pool: [Truth], place: Place) -> List<Truth> {
   names = pool.filter(
     truth => is_name(truth.clue) and not is_long(truth.clue) and truth.clue.place == place
   )
@@ -184,13 +184,13 @@ pub fn anchors(pool: [Truth], place: Place) -> List<Truth> {
   best.filter(truth => truth.rating >= 100 - truth.rating)
 }
 
-// What a description may have been before it was anchored.
+// What a description may have been before it got its guards.
 pub fn cores(choice: Choice) -> List<List<Truth>> {
   var all: List<List<Truth>> = [choice.used]
   if clues_of(choice.used).all(is_name) { return all }
   for place in [Place.up(0), Place.any_ancestor] {
     all += all.flat_map(core => {
-      anchors(choice.pool, place).map(anchor => core.filter(truth => truth != anchor))
+      guards(choice.pool, place).map(guard => core.filter(truth => truth != guard))
     })
   }
 
