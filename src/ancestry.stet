@@ -1,7 +1,7 @@
 // How the rest of a tree lies in relation to one node and its ancestors.
 import ./clue { Stability }
+import ./ids { IdFact }
 import ./matching { group_of, is_below }
-import ./short { ShortFact }
 import ./tree { Node, RatedFact, Tree }
 
 pub spec fn is_at_or_below(tree: Tree, node: Int, ancestor: Int) -> Bool {
@@ -71,14 +71,14 @@ fn path_flags(tree: Tree, node: Node) -> List<Bool> {
 pub data Group { node: Node, stability: Stability }
 
 // Returns the node's group for each fact that an ancestor has, nearest first.
-pub fn groups_of(tree: Tree, node: Node) -> Map<ShortFact, Group> {
+pub fn groups_of(tree: Tree, node: Node) -> Map<IdFact, Group> {
   require node < tree.size()
-  claim every fact: ShortFact { result.get(fact)?.node == group_of(tree, node, fact) }
+  claim every fact: IdFact { result.get(fact)?.node == group_of(tree, node, fact) }
 
-  var groups = Map<ShortFact, Group>(), at = node
+  var groups = Map<IdFact, Group>(), at = node
   while tree.parent(at) is some(parent) {
     decreases at
-    invariant every fact: ShortFact {
+    invariant every fact: IdFact {
       group_of(tree, node, fact) == (groups.get(fact)?.node else group_of(tree, at, fact))
     }
 
@@ -90,8 +90,8 @@ pub fn groups_of(tree: Tree, node: Node) -> Map<ShortFact, Group> {
 }
 
 // Makes a node the group for each of its facts that has none yet.
-fn add_group(edit groups: Map<ShortFact, Group>, node: Node, facts: [RatedFact]) {
-  claim every fact: ShortFact {
+fn add_group(edit groups: Map<IdFact, Group>, node: Node, facts: [RatedFact]) {
+  claim every fact: IdFact {
     groups.get(fact)?.node
       == if (old groups).has(fact) or not facts.any(rated => rated.fact == fact) {
         (old groups).get(fact)?.node

@@ -6,8 +6,8 @@
 import ./budget { sets_tried, tree_passes, tree_scans }
 import ./checklist { Checklist }
 import ./greedy { is_solution }
+import ./ids { IdClue, RatedClue }
 import ./matching { holds }
-import ./short { RatedClue, ShortClue }
 import ./sieve { Sieve, has_rival }
 import ./tree { Node, Tree }
 
@@ -17,7 +17,7 @@ pub fn cost(clues: [RatedClue]) -> Int {
 }
 
 // Whether the clue is a named feature of the target's that no other node has.
-spec fn is_own_name(tree: Tree, target: Node, clue: ShortClue) -> Bool {
+spec fn is_own_name(tree: Tree, target: Node, clue: IdClue) -> Bool {
   clue.place == :up(0) and clue.fact is :named(_) and every node in 0..tree.size() {
     if tree.has(node, clue.fact) { node == target }
   }

@@ -1,4 +1,4 @@
-import ./short { ShortClue }
+import ./ids { IdClue }
 
 fn numbers_below(count: Size) -> List<Size> { List.filled_by(count, number => number) }
 
@@ -14,7 +14,7 @@ fn numbered(nodes: [List<Size>]) -> Tree {
 
 // In each tree here, node 0 has all of the numbers in order, so each is its own feature's id.
 fn clue_for(number: Size) -> RatedClue {
-  RatedClue { clue: ShortClue { place: :up(0), fact: :named(number) }, stability: 90 }
+  RatedClue { clue: IdClue { place: :up(0), fact: :named(number) }, stability: 90 }
 }
 
 test "each attempt to drop a clue costs a try" {

@@ -5,8 +5,8 @@
 import ./ancestry { branch_points, groups_of, is_at_or_below }
 import ./clue { Stability }
 import ./evidence { clues_about }
+import ./ids { IdClue, IdFact, RatedClue }
 import ./matching { contains, group_of, holds }
-import ./short { RatedClue, ShortClue, ShortFact }
 import ./tree { Node, Tree }
 
 // How to test a clue. The numbers are positions in a checklist's `features`.
@@ -15,13 +15,13 @@ type Check = upward | below(feature: Size) | in_group(group: Size, feature: Size
 pub type Checklist {
   pub readonly tree: read Tree,
   pub readonly pool: [RatedClue],
-  features: Set<ShortFact>,
+  features: Set<IdFact>,
   checks: List<Check>,
 }
   claim @checks.size == @pool.size
     and every at, check in @checks { is_check_for(check, @pool[at].clue, @features.keys()) }
 
-spec fn is_check_for(check: Check, clue: ShortClue, features: [ShortFact]) -> Bool {
+spec fn is_check_for(check: Check, clue: IdClue, features: [IdFact]) -> Bool {
   match check {
     :upward => clue.place is :up(_) | :any_ancestor
     :below(feature) => clue.place is :below and is_listed(clue.fact, features, feature)
@@ -31,20 +31,20 @@ spec fn is_check_for(check: Check, clue: ShortClue, features: [ShortFact]) -> Bo
   }
 }
 
-spec fn is_listed(fact: ShortFact, features: [ShortFact], at: Size) -> Bool {
+spec fn is_listed(fact: IdFact, features: [IdFact], at: Size) -> Bool {
   at < features.size and features[at] == fact
 }
 
 pub fn Checklist.new(tree: Tree, pool: [RatedClue]) -> Checklist {
   claim identical(result.tree, tree) and result.pool == pool
 
-  var features = Set<ShortFact>(), checks = List<Check>()
+  var features = Set<IdFact>(), checks = List<Check>()
   for rated in pool { checks.push(check_for(rated.clue, edit features)) }
 
   Checklist { tree, pool, features, checks }
 }
 
-fn check_for(clue: ShortClue, edit features: Set<ShortFact>) -> Check {
+fn check_for(clue: IdClue, edit features: Set<IdFact>) -> Check {
   claim is_check_for(result, clue, features.keys())
   claim (old features).keys().is_prefix_of(features.keys())
 
@@ -58,7 +58,7 @@ fn check_for(clue: ShortClue, edit features: Set<ShortFact>) -> Check {
   }
 }
 
-fn listed(fact: ShortFact, edit features: Set<ShortFact>) -> Size {
+fn listed(fact: IdFact, edit features: Set<IdFact>) -> Size {
   claim is_listed(fact, features.keys(), result)
   claim (old features).keys().is_prefix_of(features.keys())
 
@@ -72,11 +72,11 @@ fn listed(fact: ShortFact, edit features: Set<ShortFact>) -> Size {
 pub type Profile {
   pub readonly checklist: read Checklist,
   pub readonly node: Node,
-  upward: Map<ShortClue, Stability>,
+  upward: Map<IdClue, Stability>,
   locations: List<Location>,
 }
   claim @node < @checklist.tree.size()
-  claim every clue: ShortClue {
+  claim every clue: IdClue {
     if clue.place is :up(_) | :any_ancestor {
       @upward.has(clue) == holds(@checklist.tree, @node, clue)
     }
@@ -111,7 +111,7 @@ type Location { group: Node?, container: Int }
 
 spec fn are_locations_of(
   locations: [Location],
-  features: [ShortFact],
+  features: [IdFact],
   tree: Tree,
   node: Node,
 ) -> Bool {
@@ -124,7 +124,7 @@ spec fn are_locations_of(
   }
 }
 
-fn locate(tree: Tree, node: Node, features: Set<ShortFact>) -> List<Location> {
+fn locate(tree: Tree, node: Node, features: Set<IdFact>) -> List<Location> {
   require node < tree.size()
   claim are_locations_of(result, features.keys(), tree, node)
 
@@ -139,7 +139,7 @@ fn locate(tree: Tree, node: Node, features: Set<ShortFact>) -> List<Location> {
 }
 
 // Returns the lowest place where a node that has the fact branches off the path, or -1.
-fn lowest_point(tree: Tree, points: [Int], fact: ShortFact) -> Int {
+fn lowest_point(tree: Tree, points: [Int], fact: IdFact) -> Int {
   require points.size == tree.size()
   claim every holder, point in points {
     if tree.has(holder, fact) { point <= result }

@@ -21,7 +21,7 @@ test "a checklist agrees with testing each clue against the whole tree" (seed: u
   rng.shuffle(edit clues)
   clues.truncate(rng.below(clues.size + 1))
   fitting = clues.map(clue => nodes_fitting(tree, [clue]))
-  pool = clues.map(clue => RatedClue { clue: tree.shorten(clue), stability: 90 })
+  pool = clues.map(clue => RatedClue { clue: tree.to_id_clue(clue), stability: 90 })
   checklist = Checklist(tree, pool)
   for node in 0..tree.size() {
     profile = checklist.profile(node)

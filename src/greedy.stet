@@ -1,7 +1,7 @@
 // The quick way to a description: keep adding the most stable clue that rules out a rival.
 import ./budget { sets_tried, tree_passes, tree_scans }
 import ./checklist { Checklist }
-import ./short { RatedClue }
+import ./ids { RatedClue }
 import ./sieve { Sieve, has_rival }
 import ./tree { Node, Tree }
 

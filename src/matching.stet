@@ -1,13 +1,13 @@
 // What a clue means, and which nodes of a tree fit some clues.
 import ./clue { Clue }
-import ./short { ShortClue, ShortFact }
+import ./ids { IdClue, IdFact }
 import ./tree { Node, Tree }
 
 pub spec fn fits(tree: Tree, node: Int, clues: [Clue]) -> Bool {
-  every clue in clues { holds(tree, node, tree.shorten(clue)) }
+  every clue in clues { holds(tree, node, tree.to_id_clue(clue)) }
 }
 
-pub spec fn holds(tree: Tree, node: Int, clue: ShortClue) -> Bool {
+pub spec fn holds(tree: Tree, node: Int, clue: IdClue) -> Bool {
   match clue.place {
     :up(levels) => tree.above(node, levels) is some(ancestor) and tree.has(ancestor, clue.fact)
     :any_ancestor => is_inside(tree, node, clue.fact)
@@ -17,7 +17,7 @@ pub spec fn holds(tree: Tree, node: Int, clue: ShortClue) -> Bool {
   }
 }
 
-pub spec fn is_inside(tree: Tree, node: Int, fact: ShortFact) -> Bool {
+pub spec fn is_inside(tree: Tree, node: Int, fact: IdFact) -> Bool {
   decreases max(node, 0)
   claim if result { tree.knows(fact) }
 
@@ -35,12 +35,12 @@ pub spec fn is_below(tree: Tree, node: Int, ancestor: Int) -> Bool {
   parent == ancestor or is_below(tree, parent, ancestor)
 }
 
-pub spec fn contains(tree: Tree, node: Int, fact: ShortFact) -> Bool {
+pub spec fn contains(tree: Tree, node: Int, fact: IdFact) -> Bool {
   any holder in 0..tree.size() { is_below(tree, holder, node) and tree.has(holder, fact) }
 }
 
 // The node's nearest ancestor that has the fact.
-pub spec fn group_of(tree: Tree, node: Int, fact: ShortFact) -> Node? {
+pub spec fn group_of(tree: Tree, node: Int, fact: IdFact) -> Node? {
   decreases max(node, 0)
   claim if result is some(group) { is_below(tree, node, group) and tree.has(group, fact) }
   claim (result is not none) == is_inside(tree, node, fact)
@@ -59,13 +59,13 @@ pub fn nodes_fitting(tree: Tree, clues: [Clue]) -> List<Node> {
   for at, clue in clues {
     invariant every node in 0..tree.size() { nodes.has(node) == fits(tree, node, clues[..at]) }
 
-    nodes = narrowed(tree, nodes, tree.shorten(clue))
+    nodes = narrowed(tree, nodes, tree.to_id_clue(clue))
   }
 
   nodes
 }
 
-inline fn narrowed(tree: Tree, nodes: [Node], clue: ShortClue) -> List<Node> {
+inline fn narrowed(tree: Tree, nodes: [Node], clue: IdClue) -> List<Node> {
   claim every node in result { nodes.has(node) and holds(tree, node, clue) }
   claim every node in nodes {
     if holds(tree, node, clue) { result.has(node) }
@@ -84,7 +84,7 @@ inline fn narrowed(tree: Tree, nodes: [Node], clue: ShortClue) -> List<Node> {
 }
 
 // Says for each node whether the clue is true of it.
-pub fn clue_flags(tree: Tree, clue: ShortClue) -> List<Bool> {
+pub fn clue_flags(tree: Tree, clue: IdClue) -> List<Bool> {
   claim result.size == tree.size()
   claim every node, flag in result { flag == holds(tree, node, clue) }
 
@@ -103,7 +103,7 @@ pub fn clue_flags(tree: Tree, clue: ShortClue) -> List<Bool> {
 }
 
 // Says for each node whether an ancestor has the fact. It takes one pass, however deep the tree is.
-fn inside_flags(tree: Tree, fact: ShortFact) -> List<Bool> {
+fn inside_flags(tree: Tree, fact: IdFact) -> List<Bool> {
   claim result.size == tree.size()
   claim every node, flag in result { flag == is_inside(tree, node, fact) }
 
@@ -120,7 +120,7 @@ fn inside_flags(tree: Tree, fact: ShortFact) -> List<Bool> {
 
 // Says for each node whether one below it has the fact. Children come after their parents, so one
 // pass from the end will do.
-fn contains_flags(tree: Tree, fact: ShortFact) -> List<Bool> {
+fn contains_flags(tree: Tree, fact: IdFact) -> List<Bool> {
   claim result.size == tree.size()
   claim every node, flag in result { flag == contains(tree, node, fact) }
 
@@ -140,13 +140,13 @@ fn contains_flags(tree: Tree, fact: ShortFact) -> List<Bool> {
   flags
 }
 
-spec fn passes_up(tree: Tree, child: Node, node: Int, fact: ShortFact) -> Bool {
+spec fn passes_up(tree: Tree, child: Node, node: Int, fact: IdFact) -> Bool {
   child < tree.size()
     and tree.parent(child) == node
     and (tree.has(child, fact) or contains(tree, child, fact))
 }
 
-proof fn contains_through_a_child(tree: Tree, node: Node, fact: ShortFact) {
+proof fn contains_through_a_child(tree: Tree, node: Node, fact: IdFact) {
   claim contains(tree, node, fact)
     == any child in 0..tree.size() { passes_up(tree, child, node, fact) }
 
@@ -172,7 +172,7 @@ proof fn below_through_a_child(tree: Tree, lower: Node, node: Node) {
 }
 
 // Says for each node whether it has a group with the first fact, which contains the second.
-fn group_flags(tree: Tree, group_fact: ShortFact, fact: ShortFact) -> List<Bool> {
+fn group_flags(tree: Tree, group_fact: IdFact, fact: IdFact) -> List<Bool> {
   claim result.size == tree.size()
   claim every node, flag in result {
     flag == (group_of(tree, node, group_fact) is some(group) and contains(tree, group, fact))

@@ -2,8 +2,8 @@
 import ./ancestry { branch_points, groups_of, is_at_or_below }
 import ./clue { Stability }
 import ./evidence { stability_at }
+import ./ids { IdClue, IdFact, IdPlace, RatedClue }
 import ./matching { contains, group_of, holds, is_below }
-import ./short { RatedClue, ShortClue, ShortFact, ShortPlace }
 import ./tree { Node, Tree }
 
 // The most nodes that may be below a node or a group, if a clue is to say what it contains.
@@ -27,7 +27,7 @@ spec fn is_crowded(tree: Tree, group: Int, reach: Int) -> Bool {
 }
 
 // Whether a description of the node may use the clue.
-pub spec fn is_in_reach(tree: Tree, node: Int, clue: ShortClue, reach: Int) -> Bool {
+pub spec fn is_in_reach(tree: Tree, node: Int, clue: IdClue, reach: Int) -> Bool {
   match clue.place {
     :up(_) | :any_ancestor => true
     :below => count_below(tree, node) <= reach
@@ -38,11 +38,11 @@ pub spec fn is_in_reach(tree: Tree, node: Int, clue: ShortClue, reach: Int) -> B
 }
 
 // If only one node has the group's feature, `inside` that feature says as much, and costs no more.
-pub spec fn is_redundant(tree: Tree, clue: ShortClue) -> Bool {
+pub spec fn is_redundant(tree: Tree, clue: IdClue) -> Bool {
   clue.place is :in_group(name) and tree.holders_of(:named(name)).size == 1
 }
 
-spec fn is_nearby(tree: Tree, node: Int, clue: ShortClue, reach: Int) -> Bool {
+spec fn is_nearby(tree: Tree, node: Int, clue: IdClue, reach: Int) -> Bool {
   clue.place is :below | :in_group(_)
     and holds(tree, node, clue)
     and is_in_reach(tree, node, clue, reach)
@@ -53,7 +53,7 @@ spec fn is_nearby(tree: Tree, node: Int, clue: ShortClue, reach: Int) -> Bool {
 // nearest place first.
 pub fn clues_nearby(tree: Tree, node: Node, reach: Reach) -> List<RatedClue> {
   require node < tree.size()
-  claim every clue: ShortClue {
+  claim every clue: IdClue {
     result.any(rated => rated.clue == clue) == is_nearby(tree, node, clue, reach)
   }
 
@@ -76,14 +76,14 @@ pub fn clues_nearby(tree: Tree, node: Node, reach: Reach) -> List<RatedClue> {
   groups = groups_of(tree, node)
   for fact, group in groups {
     invariant is_at_or_below(tree, node, top)
-    invariant every held: ShortFact {
+    invariant every held: IdFact {
       contents.has(held)
         == (held is :named(_)
           and contains(tree, top, held)
           and (top == node or not is_crowded(tree, top, reach)))
     }
 
-    invariant every clue: ShortClue {
+    invariant every clue: IdClue {
       clues.any(rated => rated.clue == clue)
         == (is_nearby(tree, node, clue, reach)
           and not (clue.place is :in_group(name) and _rest.has(:named(name))))
@@ -160,15 +160,15 @@ fn count_names(tree: Tree, points: [Int], step: Node) -> i128 {
 }
 
 // Returns the named features that are below a node on the path, each with its best rating.
-fn features_below(tree: Tree, points: [Int], step: Node) -> Map<ShortFact, Stability> {
+fn features_below(tree: Tree, points: [Int], step: Node) -> Map<IdFact, Stability> {
   require points.size == tree.size()
-  claim every fact: ShortFact {
+  claim every fact: IdFact {
     result.has(fact)
       == (fact is :named(_)
         and any node, point in points { point >= step and tree.has(node, fact) })
   }
 
-  var features = Map<ShortFact, Stability>()
+  var features = Map<IdFact, Stability>()
   for node, point in points {
     if point < step { continue }
     for rated in tree.facts(node) {
@@ -183,27 +183,27 @@ fn features_below(tree: Tree, points: [Int], step: Node) -> Map<ShortFact, Stabi
 
 fn add_clues(
   edit clues: List<RatedClue>,
-  place: ShortPlace,
-  features: Map<ShortFact, Stability>,
+  place: IdPlace,
+  features: Map<IdFact, Stability>,
   at_most: Stability,
 ) {
   require every fact, _ in features { fact is :named(_) }
-  claim every clue: ShortClue {
+  claim every clue: IdClue {
     clues.any(rated => rated.clue == clue)
       == ((old clues).any(rated => rated.clue == clue)
         or (clue.place == place and features.has(clue.fact)))
   }
 
   for fact, stability in features {
-    clue = ShortClue { place, fact }
+    clue = IdClue { place, fact }
     clues.push(RatedClue { clue, stability: stability_at(place, min(stability, at_most)) })
   }
 }
 
 // Nothing is lost by leaving a redundant clue out.
-pub proof fn inside_will_do(tree: Tree, node: Node, other: Int, clue: ShortClue) {
+pub proof fn inside_will_do(tree: Tree, node: Node, other: Int, clue: IdClue) {
   claim if is_redundant(tree, clue) and holds(tree, node, clue) and clue.place is :in_group(name) {
     holds(tree, other, clue)
-      == holds(tree, other, ShortClue { place: :any_ancestor, fact: :named(name) })
+      == holds(tree, other, IdClue { place: :any_ancestor, fact: :named(name) })
   }
 }

@@ -124,14 +124,14 @@ pub fn Outline.tree(self) -> Tree {
   claim result.size() == @items.size
   claim every node in 0..@items.size {
     every clue: Clue {
-      holds(result, node, result.shorten(clue)) == @is_true(node, clue)
+      holds(result, node, result.to_id_clue(clue)) == @is_true(node, clue)
     }
   }
 
   claim every node in 0..@items.size {
     every clue: Clue {
       every reach: Int {
-        is_in_reach(result, node, result.shorten(clue), reach) == @is_in_reach(node, clue, reach)
+        is_in_reach(result, node, result.to_id_clue(clue), reach) == @is_in_reach(node, clue, reach)
       }
     }
   }
@@ -149,7 +149,7 @@ pub fn Outline.tree(self) -> Tree {
 
   prove every node in 0..@items.size {
     every clue: Clue {
-      holds(built, node, built.shorten(clue)) == @is_true(node, clue)
+      holds(built, node, built.to_id_clue(clue)) == @is_true(node, clue)
     }
   } by {
     clue_agrees(self, built, node, clue)
@@ -172,7 +172,7 @@ spec fn is_copied(outline: Outline, tree: Tree) -> Bool {
     tree.parent(node) == outline.items[node].parent
       and tree.name_count(node) == outline.name_count(node)
       and every fact: Fact {
-        tree.has(node, tree.shorten_fact(fact)) == outline.has(node, fact)
+        tree.has(node, tree.to_id_fact(fact)) == outline.has(node, fact)
       }
   }
 }
@@ -191,12 +191,12 @@ proof fn facts_agree(outline: Outline, tree: Tree, node: Node) {
   }
 
   claim every fact: Fact {
-    tree.has(node, tree.shorten_fact(fact)) == outline.has(node, fact)
+    tree.has(node, tree.to_id_fact(fact)) == outline.has(node, fact)
   }
 
   prove every fact: Fact {
     every rated in tree.facts(node) {
-      if rated.fact == tree.shorten_fact(fact) {
+      if rated.fact == tree.to_id_fact(fact) {
         tree.rates(node, fact, rated.stability) and outline.has(node, fact)
       }
     }
@@ -219,7 +219,7 @@ proof fn facts_agree(outline: Outline, tree: Tree, node: Node) {
 proof fn clue_agrees(outline: Outline, tree: Tree, node: Node, clue: Clue) {
   require node < tree.size() == outline.items.size and is_copied(outline, tree)
   decreases node
-  claim holds(tree, node, tree.shorten(clue)) == outline.is_true(node, clue)
+  claim holds(tree, node, tree.to_id_clue(clue)) == outline.is_true(node, clue)
 
   shapes_agree(outline, tree)
   if tree.parent(node) is some(parent) {
@@ -235,7 +235,7 @@ proof fn clue_agrees(outline: Outline, tree: Tree, node: Node, clue: Clue) {
 spec fn has_same_ancestors(outline: Outline, tree: Tree, node: Node) -> Bool {
   (every top: Int { is_below(tree, node, top) == outline.descends(node, top) })
     and every fact: Fact {
-      group_of(tree, node, tree.shorten_fact(fact)) == outline.group_of(node, fact)
+      group_of(tree, node, tree.to_id_fact(fact)) == outline.group_of(node, fact)
     }
 }
 

@@ -5,9 +5,9 @@ import ./cheapest
 import ./clue { Clue, Fact, Stability }
 import ./evidence { clues_about }
 import ./greedy { is_solution }
+import ./ids { IdClue, IdFact, IdPlace, RatedClue }
 import ./matching { fits, holds }
 import ./nearby { Reach, clues_nearby, inside_will_do, is_in_reach, is_redundant }
-import ./short { RatedClue, ShortClue, ShortFact, ShortPlace }
 import ./sieve { has_rival, is_rival }
 import ./tree { Node, Tree }
 
@@ -41,7 +41,7 @@ pub spec fn are_ordinary_names(clues: [Clue]) -> Bool {
 }
 
 pub spec fn are_in_reach(tree: Tree, target: Node, clues: [Clue], reach: Int) -> Bool {
-  every clue in clues { is_in_reach(tree, target, tree.shorten(clue), reach) }
+  every clue in clues { is_in_reach(tree, target, tree.to_id_clue(clue), reach) }
 }
 
 spec fn has_position(pool: [RatedClue]) -> Bool {
@@ -56,7 +56,7 @@ pub spec fn has_twin(tree: Tree, target: Node, reach: Int) -> Bool {
 
 spec fn has_twin_in(tree: Tree, target: Node, reach: Int, vocabulary: Vocabulary) -> Bool {
   any twin in 0..tree.size() {
-    twin != target and every clue: ShortClue {
+    twin != target and every clue: IdClue {
       if allows(tree, vocabulary, clue) and is_usable(tree, target, clue, reach) {
         holds(tree, twin, clue)
       }
@@ -66,12 +66,12 @@ spec fn has_twin_in(tree: Tree, target: Node, reach: Int, vocabulary: Vocabulary
 
 // Whether the ordinary names in reach are all true of another node too, or there are none.
 pub spec fn lacks_ordinary_names(tree: Tree, target: Node, reach: Int) -> Bool {
-  has_twin_in(tree, target, reach, :ordinary_names) or every clue: ShortClue {
+  has_twin_in(tree, target, reach, :ordinary_names) or every clue: IdClue {
     not (is_ordinary_name(tree, clue) and is_usable(tree, target, clue, reach))
   }
 }
 
-spec fn is_usable(tree: Tree, target: Node, clue: ShortClue, reach: Int) -> Bool {
+spec fn is_usable(tree: Tree, target: Node, clue: IdClue, reach: Int) -> Bool {
   holds(tree, target, clue) and is_in_reach(tree, target, clue, reach)
 }
 
@@ -99,7 +99,7 @@ pub spec fn mentions(clue: Clue, fact: Fact) -> Bool {
 type Solution = List<RatedClue>
 
 // Whether none of the solutions relies on a fact that the clue does.
-spec fn is_unused(solutions: [Solution], clue: ShortClue) -> Bool {
+spec fn is_unused(solutions: [Solution], clue: IdClue) -> Bool {
   every solution in solutions {
     every rated in solution { not share_a_fact(rated.clue, clue) }
   }
@@ -213,7 +213,7 @@ fn with_guards(tree: Tree, picked: [RatedClue], pool: [RatedClue]) -> List<Rated
 
   var clues = copy picked
   if picked.all(rated => rated.clue.fact is :named(_)) { return clues }
-  for place in [ShortPlace.up(0), ShortPlace.any_ancestor] {
+  for place in [IdPlace.up(0), IdPlace.any_ancestor] {
     guard = pool.first_where(rated => can_guard(tree, rated.clue, place)) else continue
     if guard.stability < min_guard_stability { continue }
     if not picked.any(
@@ -226,7 +226,7 @@ fn with_guards(tree: Tree, picked: [RatedClue], pool: [RatedClue]) -> List<Rated
   clues
 }
 
-fn can_guard(tree: Tree, clue: ShortClue, place: ShortPlace) -> Bool {
+fn can_guard(tree: Tree, clue: IdClue, place: IdPlace) -> Bool {
   clue.place == place and is_ordinary_name(tree, clue)
 }
 
@@ -241,21 +241,21 @@ fn independent_of(used: [RatedClue], take pool: List<RatedClue>) -> List<RatedCl
   pool
 }
 
-fn share_a_fact(one: ShortClue, other: ShortClue) -> Bool {
+fn share_a_fact(one: IdClue, other: IdClue) -> Bool {
   one.fact == other.fact
     or is_group_by(one.place, other.fact)
     or is_group_by(other.place, one.fact)
     or (one.place is :in_group(_) and one.place == other.place)
 }
 
-fn is_group_by(place: ShortPlace, fact: ShortFact) -> Bool {
+fn is_group_by(place: IdPlace, fact: IdFact) -> Bool {
   place is :in_group(name) and fact == :named(name)
 }
 
 // What a description may mention. Each of these adds to the one before.
 type Vocabulary = ordinary_names | names | depth | positions
 
-fn allows(tree: Tree, vocabulary: Vocabulary, clue: ShortClue) -> Bool {
+fn allows(tree: Tree, vocabulary: Vocabulary, clue: IdClue) -> Bool {
   match vocabulary {
     :ordinary_names => is_ordinary_name(tree, clue)
     :names => clue.fact is :named(_)
@@ -265,7 +265,7 @@ fn allows(tree: Tree, vocabulary: Vocabulary, clue: ShortClue) -> Bool {
 }
 
 // Whether the clue is about a named feature, and mentions none that's long.
-fn is_ordinary_name(tree: Tree, clue: ShortClue) -> Bool {
+fn is_ordinary_name(tree: Tree, clue: IdClue) -> Bool {
   clue.fact is :named(_)
     and not tree.is_long(clue.fact)
     and not (clue.place is :in_group(name) and tree.is_long(:named(name)))
@@ -327,7 +327,7 @@ fn pool_of(tree: Tree, target: Node, reach: Reach, vocabulary: Vocabulary) -> Li
     is_usable(tree, target, rated.clue, reach) and allows(tree, vocabulary, rated.clue)
   }
 
-  claim every clue: ShortClue {
+  claim every clue: IdClue {
     if is_usable(tree, target, clue, reach)
         and allows(tree, vocabulary, clue)
         and not is_redundant(tree, clue) {
@@ -338,7 +338,7 @@ fn pool_of(tree: Tree, target: Node, reach: Reach, vocabulary: Vocabulary) -> Li
   var pool = List<RatedClue>()
   upward = clues_about(tree, target)
   for clue, stability in upward {
-    invariant every other: ShortClue {
+    invariant every other: IdClue {
       pool.any(rated => rated.clue == other) == (upward.has(other) and not _rest.has(other))
     }
 
@@ -355,11 +355,11 @@ fn pool_of(tree: Tree, target: Node, reach: Reach, vocabulary: Vocabulary) -> Li
 fn description_of(tree: Tree, solution: [RatedClue]) -> Description {
   require solution.size > 0
   claim every rated in solution {
-    any clue in result.clues { tree.shorten(clue) == rated.clue }
+    any clue in result.clues { tree.to_id_clue(clue) == rated.clue }
   }
 
   claim every clue in result.clues {
-    any rated in solution { tree.shorten(clue) == rated.clue }
+    any rated in solution { tree.to_id_clue(clue) == rated.clue }
   }
 
   claim every rated in solution { result.weight <= rated.stability }
@@ -379,8 +379,8 @@ pub proof fn ordinary_names_will_do(tree: Tree, target: Node, reach: Int, clues:
   claim not lacks_ordinary_names(tree, target, reach)
 
   prove every clue in clues {
-    is_ordinary_name(tree, tree.shorten(clue))
-      and is_usable(tree, target, tree.shorten(clue), reach)
+    is_ordinary_name(tree, tree.to_id_clue(clue))
+      and is_usable(tree, target, tree.to_id_clue(clue), reach)
   }
 }
 
@@ -391,7 +391,7 @@ proof fn rival_is_a_twin(
   vocabulary: Vocabulary,
   pool: [RatedClue],
 ) {
-  require every clue: ShortClue {
+  require every clue: IdClue {
     if is_usable(tree, target, clue, reach)
         and allows(tree, vocabulary, clue)
         and not is_redundant(tree, clue) {
@@ -402,7 +402,7 @@ proof fn rival_is_a_twin(
   claim if has_rival(tree, target, pool) { has_twin_in(tree, target, reach, vocabulary) }
 
   prove every rival in 0..tree.size() {
-    every clue: ShortClue {
+    every clue: IdClue {
       if is_rival(tree, target, pool, rival)
           and allows(tree, vocabulary, clue)
           and is_usable(tree, target, clue, reach) {
@@ -419,14 +419,14 @@ proof fn rival_is_a_twin(
 proof fn has_a_root(tree: Tree, node: Node) {
   require node < tree.size()
   decreases node
-  claim holds(tree, node, ShortClue { place: :up(0), fact: :root })
-    or holds(tree, node, ShortClue { place: :any_ancestor, fact: :root })
+  claim holds(tree, node, IdClue { place: :up(0), fact: :root })
+    or holds(tree, node, IdClue { place: :any_ancestor, fact: :root })
 
   if tree.parent(node) is some(parent) { has_a_root(tree, parent) }
 }
 
 spec fn can_tell_apart(tree: Tree, node: Node, other: Int) -> Bool {
-  any clue: ShortClue {
+  any clue: IdClue {
     clue.place is :up(_) and holds(tree, node, clue) and not holds(tree, other, clue)
   }
 }
@@ -437,7 +437,7 @@ proof fn nodes_differ(tree: Tree, node: Node, other: Node) {
 
   if node != other {
     (levels, fact) = tree.difference(node, other)
-    clue = ShortClue { place: :up(levels), fact }
+    clue = IdClue { place: :up(levels), fact }
     prove holds(tree, node, clue) and not holds(tree, other, clue)
   }
 }

@@ -1,8 +1,8 @@
 // Tests one set of clues after another against the whole tree. A clue that comes or goes takes one
 // pass over the tree, however many others stay.
 import ./budget { tree_passes }
+import ./ids { RatedClue }
 import ./matching { clue_flags, holds }
-import ./short { RatedClue }
 import ./tree { Node, Tree }
 
 // A rival is another node that all of these clues are true of.

@@ -14,7 +14,7 @@ fn random_clue(edit rng: random.Rng) -> Clue {
 }
 
 fn rated(tree: Tree, clue: Clue) -> RatedClue {
-  RatedClue { clue: tree.shorten(clue), stability: 90 }
+  RatedClue { clue: tree.to_id_clue(clue), stability: 90 }
 }
 
 fn random_tree(edit rng: random.Rng) -> Tree {

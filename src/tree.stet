@@ -1,6 +1,6 @@
 // The package's copy of a user's tree: its shape, and what's known about each node.
 import ./clue { Clue, Fact, Place, Stability }
-import ./short { NameId, ShortClue, ShortFact, ShortPlace }
+import ./ids { IdClue, IdFact, IdPlace, NameId }
 
 // Nodes are numbered from 0, in the order that they were added to their tree.
 pub type Node = Size
@@ -8,7 +8,7 @@ pub type Node = Size
 // What a user says about a node. The tree counts positions itself, so `position` only rates one.
 pub type Feature = named(name: Text, value: Text, stability: Stability) | position(Stability)
 
-pub data RatedFact { fact: ShortFact, stability: Stability }
+pub data RatedFact { fact: IdFact, stability: Stability }
 
 // The tree's shape is trusted least, unless the user rates it.
 const unrated: Stability = 1
@@ -39,13 +39,13 @@ pub type Tree {
   entries: List<Entry>,
   root_count: Size,
   names: Names,
-  holders: Map<ShortFact, List<Node>>,
+  holders: Map<IdFact, List<Node>>,
 }
   claim every entry in @entries {
     every rated in entry.facts { is_known(@names, rated.fact) }
   }
 
-  claim every fact: ShortFact {
+  claim every fact: IdFact {
     every node: Node {
       is_listed(@holders, fact, node)
         == (node < @entries.size and @entries[node].facts.any(rated => rated.fact == fact))
@@ -84,11 +84,11 @@ pub type Tree {
     if entry.jump is some(jump) { jump.to + jump.levels <= node }
   }
 
-spec fn is_known(names: Names, fact: ShortFact) -> Bool {
+spec fn is_known(names: Names, fact: IdFact) -> Bool {
   if fact is :named(id) { id < names.size } else { true }
 }
 
-spec fn is_listed(holders: Map<ShortFact, List<Node>>, fact: ShortFact, node: Node) -> Bool {
+spec fn is_listed(holders: Map<IdFact, List<Node>>, fact: IdFact, node: Node) -> Bool {
   holders.get(fact) is some(nodes) and nodes.has(node)
 }
 
@@ -136,7 +136,7 @@ internal spec fn is_given(
 }
 
 internal spec fn Tree.rates(self, node: Node, fact: Fact, stability: Stability) -> Bool {
-  node < @size() and @facts(node).has(RatedFact { fact: @shorten_fact(fact), stability })
+  node < @size() and @facts(node).has(RatedFact { fact: @to_id_fact(fact), stability })
 }
 
 // Adds a node as the last child of `parent`, or as a root if that's none.
@@ -166,7 +166,7 @@ pub fn Tree.add(edit self, parent: Node?, features: [Feature]) -> ignorable Node
 
   claim every node in 0..result {
     every fact: Fact {
-      @has(node, @shorten_fact(fact)) == (old self).has(node, (old self).shorten_fact(fact))
+      @has(node, @to_id_fact(fact)) == (old self).has(node, (old self).to_id_fact(fact))
     }
   }
 
@@ -187,8 +187,9 @@ spec fn keeps_ids(before: Names, after: Names) -> Bool { before.keys().is_prefix
 proof fn new_names_match_no_old_id(before: Names, after: Names) {
   require keeps_ids(before, after)
   claim every fact: Fact {
-    short_in(after, fact) == short_in(before, fact)
-      or not (is_known(before, short_in(after, fact)) or is_known(before, short_in(before, fact)))
+    id_fact_in(after, fact) == id_fact_in(before, fact)
+      or not (is_known(before, id_fact_in(after, fact))
+        or is_known(before, id_fact_in(before, fact)))
   }
 }
 
@@ -197,7 +198,7 @@ fn id_in(names: Names, name: Str, value: Str) -> NameId {
   names.position((name, value)) else names.size
 }
 
-fn short_in(names: Names, fact: Fact) -> ShortFact {
+fn id_fact_in(names: Names, fact: Fact) -> IdFact {
   match fact {
     :named(name, value) => :named(id_in(names, name, value))
     :position(index) => :position(index)
@@ -205,8 +206,8 @@ fn short_in(names: Names, fact: Fact) -> ShortFact {
   }
 }
 
-fn list_holder(edit holders: Map<ShortFact, List<Node>>, holder: Node, facts: [RatedFact]) {
-  claim every fact: ShortFact {
+fn list_holder(edit holders: Map<IdFact, List<Node>>, holder: Node, facts: [RatedFact]) {
+  claim every fact: IdFact {
     every node: Node {
       is_listed(holders, fact, node)
         == (is_listed(old holders, fact, node)
@@ -240,7 +241,7 @@ fn facts_from(
     == features.count(feature => feature is :named(_, _, _))
   claim every fact: Fact {
     every stability: Stability {
-      result.has(RatedFact { fact: short_in(names, fact), stability })
+      result.has(RatedFact { fact: id_fact_in(names, fact), stability })
         == is_given(fact, stability, parent, position, features)
     }
   }
@@ -287,10 +288,10 @@ spec fn stands_for(rated: RatedFact, feature: Feature, position: Size, names: Na
   }
 }
 
-internal spec fn Tree.knows(self, fact: ShortFact) -> Bool { is_known(@names, fact) }
+internal spec fn Tree.knows(self, fact: IdFact) -> Bool { is_known(@names, fact) }
 
 // Whether it's a feature whose value would make an address bulky, as a data URL would.
-internal fn Tree.is_long(self, fact: ShortFact) -> Bool {
+internal fn Tree.is_long(self, fact: IdFact) -> Bool {
   fact is :named(id) and id < @names.size and @names.key_at(id).1.size > max_ordinary_bytes
 }
 
@@ -298,24 +299,24 @@ internal fn Tree.has_long_names(self) -> Bool {
   @names.any(((_, value), _) => value.size > max_ordinary_bytes)
 }
 
-internal fn Tree.shorten_fact(self, fact: Fact) -> ShortFact { short_in(@names, fact) }
+internal fn Tree.to_id_fact(self, fact: Fact) -> IdFact { id_fact_in(@names, fact) }
 
-internal fn Tree.shorten(self, clue: Clue) -> ShortClue {
-  place: ShortPlace = match clue.place {
+internal fn Tree.to_id_clue(self, clue: Clue) -> IdClue {
+  place: IdPlace = match clue.place {
     :up(levels) => :up(levels)
     :any_ancestor => :any_ancestor
     :below => :below
     :in_group(name, value) => :in_group(id_in(@names, name, value))
   }
 
-  ShortClue { place, fact: @shorten_fact(clue.fact) }
+  IdClue { place, fact: @to_id_fact(clue.fact) }
 }
 
 // Puts the text back in a clue about this tree's features.
-internal fn Tree.spell(self, clue: ShortClue) -> Clue {
+internal fn Tree.spell(self, clue: IdClue) -> Clue {
   require if clue.fact is :named(id) { id < @names.size }
   require if clue.place is :in_group(id) { id < @names.size }
-  claim @shorten(result) == clue
+  claim @to_id_clue(result) == clue
 
   place: Place = match clue.place {
     :up(levels) => :up(levels)
@@ -353,7 +354,7 @@ internal fn Tree.name_count(self, node: Node) -> Size {
   @facts(node).count(rated => rated.fact is :named(_))
 }
 
-internal fn Tree.has(self, node: Node, fact: ShortFact) -> Bool {
+internal fn Tree.has(self, node: Node, fact: IdFact) -> Bool {
   require node < @size()
   claim if fact is :root { result == (@parent(node) is none) }
   claim if result { @knows(fact) }
@@ -362,14 +363,14 @@ internal fn Tree.has(self, node: Node, fact: ShortFact) -> Bool {
 }
 
 // Returns the nodes that have the fact. One that has it twice is listed twice.
-internal fn Tree.holders_of(self, fact: ShortFact) -> [Node] {
+internal fn Tree.holders_of(self, fact: IdFact) -> [Node] {
   claim every node: Node { result.has(node) == (node < @size() and @has(node, fact)) }
 
   if @holders.get(fact) is some(nodes) { nodes } else { [] }
 }
 
 // Says for each node whether it has the fact.
-internal fn Tree.flags(self, fact: ShortFact) -> List<Bool> {
+internal fn Tree.flags(self, fact: IdFact) -> List<Bool> {
   claim result.size == @size()
   claim every node in 0..@size() { result[node] == @has(node, fact) }
 
@@ -425,7 +426,7 @@ proof fn jump_is_a_shortcut(tree: Tree, node: Node, levels: Int) {
 }
 
 // Returns a fact that's true some levels above `node`, and not that far above `other`.
-internal spec fn Tree.difference(self, node: Node, other: Node) -> (Int, ShortFact) {
+internal spec fn Tree.difference(self, node: Node, other: Node) -> (Int, IdFact) {
   require node < @size() and other < @size() and node != other
   decreases node
   claim 0 <= result.0 <= node

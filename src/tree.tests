@@ -18,7 +18,7 @@ test "a position has the user's rating, or else the lowest" {
   rated = tree.add(root, [:position(40)])
   expect tree.facts(rated) == [RatedFact { fact: :position(1), stability: 40 }]
   expect tree.facts(plain) == [
-    RatedFact { fact: tree.shorten_fact(:named("kind", "row")), stability: 80 },
+    RatedFact { fact: tree.to_id_fact(:named("kind", "row")), stability: 80 },
     RatedFact { fact: :position(0), stability: 1 },
   ]
 }
@@ -37,9 +37,9 @@ test "a feature has one id, and one that's in no node matches none" {
   var tree = Tree()
   tree.add(none, [:named("kind", "row", 80), :named("kind", "cell", 80)])
   tree.add(none, [:named("kin", "drow", 80), :named("kind", "row", 40)])
-  expect tree.holders_of(tree.shorten_fact(:named("kind", "row"))) == [0, 1]
-  expect tree.holders_of(tree.shorten_fact(:named("kind", "menu"))).is_empty()
+  expect tree.holders_of(tree.to_id_fact(:named("kind", "row"))) == [0, 1]
+  expect tree.holders_of(tree.to_id_fact(:named("kind", "menu"))).is_empty()
 
   clue = Clue { place: :in_group("kin", "drow"), fact: :named("kind", "cell") }
-  expect tree.spell(tree.shorten(clue)) == clue
+  expect tree.spell(tree.to_id_clue(clue)) == clue
 }

@@ -5,10 +5,10 @@ import ./clue { Stability }
 // A tree numbers its named features from 0, so these mean nothing in another tree.
 pub type NameId = Size
 
-pub type ShortFact = named(NameId) | position(Size) | root
-pub type ShortPlace = up(Size) | any_ancestor | below | in_group(NameId)
+pub type IdFact = named(NameId) | position(Size) | root
+pub type IdPlace = up(Size) | any_ancestor | below | in_group(NameId)
 
-pub data ShortClue { place: ShortPlace, fact: ShortFact }
+pub data IdClue { place: IdPlace, fact: IdFact }
   where place is :up(_) | :any_ancestor or fact is :named(_)
 
-pub data RatedClue { clue: ShortClue, stability: Stability }
+pub data RatedClue { clue: IdClue, stability: Stability }
