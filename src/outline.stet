@@ -1,6 +1,6 @@
 // A tree as its caller knows it: the parent and features of each node, in the order they're added.
 // This says what a clue means without looking at a `Tree`, and proves that a `Tree` agrees. It's
-// only here for proved.stet.
+// only here for proved.stet. A method that's named as a function about a `Tree` is its counterpart.
 import ./address { Address }
 import ./clue { Clue, Fact, Stability }
 import ./matching { fits, group_of, holds, is_below, is_inside }
@@ -24,8 +24,8 @@ pub spec fn Outline.votes(self, node: Int, address: Address) -> Int {
 
 pub spec fn Outline.is_true(self, node: Int, clue: Clue) -> Bool {
   match clue.place {
-    :up(levels) => @is_below(node, levels, clue.fact)
-    :any_ancestor => @is_within(node, clue.fact)
+    :up(levels) => @has_above(node, levels, clue.fact)
+    :any_ancestor => @is_inside(node, clue.fact)
     :below => @contains(node, clue.fact)
     :in_group(name, value) =>
       @group_of(node, :named(name, value)) is some(group) and @contains(group, clue.fact)
@@ -44,13 +44,13 @@ pub spec fn Outline.is_in_reach(self, node: Int, clue: Clue, reach: Int) -> Bool
 }
 
 spec fn Outline.count_below(self, node: Int) -> Int {
-  range_list(0, @items.size).count(other => @descends(other, node))
+  range_list(0, @items.size).count(other => @is_below(other, node))
 }
 
 // The named features of the node and of those below it, as they were listed.
 spec fn Outline.names_within(self, node: Int) -> Int {
   range_list(0, @items.size)
-    .sum(other => if other == node or @descends(other, node) { @name_count(other) } else { 0 })
+    .sum(other => if other == node or @is_below(other, node) { @name_count(other) } else { 0 })
 }
 
 spec fn Outline.name_count(self, node: Int) -> Int {
@@ -58,30 +58,31 @@ spec fn Outline.name_count(self, node: Int) -> Int {
   item.features.count(feature => feature is :named(_, _, _))
 }
 
-spec fn Outline.is_below(self, node: Int, levels: Int, fact: Fact) -> Bool {
+// Whether the node that's `levels` above this one has the fact.
+spec fn Outline.has_above(self, node: Int, levels: Int, fact: Fact) -> Bool {
   decreases max(levels, 0)
 
   item = @items.get(node) else return false
   if levels <= 0 { return @has(node, fact) }
-  item.parent is some(parent) and @is_below(parent, levels - 1, fact)
+  item.parent is some(parent) and @has_above(parent, levels - 1, fact)
 }
 
-spec fn Outline.is_within(self, node: Int, fact: Fact) -> Bool {
+spec fn Outline.is_inside(self, node: Int, fact: Fact) -> Bool {
   decreases max(node, 0)
 
   parent = @items.get(node)?.parent else return false
-  @has(parent, fact) or @is_within(parent, fact)
+  @has(parent, fact) or @is_inside(parent, fact)
 }
 
-spec fn Outline.descends(self, node: Int, ancestor: Int) -> Bool {
+spec fn Outline.is_below(self, node: Int, ancestor: Int) -> Bool {
   decreases max(node, 0)
 
   parent = @items.get(node)?.parent else return false
-  parent == ancestor or @descends(parent, ancestor)
+  parent == ancestor or @is_below(parent, ancestor)
 }
 
 spec fn Outline.contains(self, node: Int, fact: Fact) -> Bool {
-  any holder in 0..@items.size { @descends(holder, node) and @has(holder, fact) }
+  any holder in 0..@items.size { @is_below(holder, node) and @has(holder, fact) }
 }
 
 spec fn Outline.group_of(self, node: Int, fact: Fact) -> Node? {
@@ -233,7 +234,7 @@ proof fn clue_agrees(outline: Outline, tree: Tree, node: Node, clue: Clue) {
 }
 
 spec fn has_same_ancestors(outline: Outline, tree: Tree, node: Node) -> Bool {
-  (every top: Int { is_below(tree, node, top) == outline.descends(node, top) })
+  (every top: Int { is_below(tree, node, top) == outline.is_below(node, top) })
     and every fact: Fact {
       group_of(tree, node, tree.to_id_fact(fact)) == outline.group_of(node, fact)
     }
@@ -299,8 +300,8 @@ proof fn ancestors_move(
   decreases node
   claim if mine.group_of(node, fact) is some(group) { group < node }
   claim if fact is not :position(_) {
-    mine.is_below(node, levels, fact) == other.is_below(moved[node], levels, fact)
-      and mine.is_within(node, fact) == other.is_within(moved[node], fact)
+    mine.has_above(node, levels, fact) == other.has_above(moved[node], levels, fact)
+      and mine.is_inside(node, fact) == other.is_inside(moved[node], fact)
       and moved_to(mine.group_of(node, fact), moved) == other.group_of(moved[node], fact)
   }
 
@@ -314,6 +315,6 @@ proof fn contents_move(mine: Outline, other: Outline, moved: [Node], node: Node,
   claim fact is :position(_) or mine.contains(node, fact) == other.contains(moved[node], fact)
 
   prove every holder in 0..moved.size {
-    mine.descends(holder, node) == other.descends(moved[holder], moved[node])
+    mine.is_below(holder, node) == other.is_below(moved[holder], moved[node])
   }
 }
