@@ -8,6 +8,7 @@ import ./src/cheapest
 import ./src/clue
 import ./src/matching
 import ./src/nearby
+import ./src/options
 import ./src/search
 import ./src/sieve
 import ./src/tree
@@ -25,8 +26,8 @@ pub type Clue = clue.Clue
 pub type Place = clue.Place
 pub type Fact = clue.Fact
 
-pub type Options = search.Options
-pub type Count = search.Count
+pub type Options = options.Options
+pub type Count = options.Count
 pub type Reach = nearby.Reach
 pub type Outcome = vote.Outcome
 pub type Match = vote.Match

@@ -3,11 +3,10 @@ import json
 import ./landmark { Address, Clue, Node, Options, Outcome, Tree, describe, find, refresh }
 import ./src/matching { fits }
 import ./src/outline { Outline, order_is_ignored }
-import ./src/search {
-  are_in_reach, are_independent, are_ordinary_names, has_twin, ordinary_names_will_do, singles_out,
-  uses_position,
+import ./src/rules {
+  are_in_reach, are_independent, are_ordinary_names, has_twin, is_good, ordinary_names_will_do,
+  singles_out, uses_position,
 }
-import ./src/upkeep { is_good }
 import ./src/vote { leads, votes_for }
 
 // The spec's three rules come first. They speak of an `Outline`, which is just the parents and

@@ -2,97 +2,23 @@
 import ./address { Address, Description }
 import ./budget { sets_tried, tree_scans }
 import ./cheapest
-import ./clue { Clue, Fact, Stability }
+import ./clue { Stability }
 import ./evidence { clues_about }
 import ./greedy { is_solution }
 import ./ids { IdClue, IdFact, IdPlace, RatedClue }
-import ./matching { fits, holds }
+import ./matching { holds }
 import ./nearby { Reach, clues_nearby, inside_will_do, is_in_reach, is_redundant }
+import ./options { Options }
+import ./rules {
+  are_in_reach, are_independent, are_ordinary_names, has_twin, has_twin_in, is_usable,
+  lacks_ordinary_names, singles_out, uses_position,
+}
 import ./sieve { has_rival, is_rival }
 import ./tree { Node, Tree }
-
-pub type Count = Int where it >= 1
-
-pub data Options {
-  max_descriptions: Count = 3,
-
-  // How many sets of clues the search may try, once it has a first description.
-  budget: Size = 2_000,
-
-  // A clue may say what a node or its group contains only if at most this many nodes are below it.
-  // A group and those nodes may also have no more than 8 × (reach + 1) named features in all.
-  reach: Reach = 100,
-}
-
-pub spec fn singles_out(tree: Tree, target: Node, clues: [Clue]) -> Bool {
-  every node in 0..tree.size() { fits(tree, node, clues) == (node == target) }
-}
-
-pub spec fn uses_position(clues: [Clue]) -> Bool {
-  any clue in clues { clue.fact is :position(_) }
-}
-
-pub spec fn are_ordinary_names(clues: [Clue]) -> Bool {
-  every clue in clues {
-    clue.fact is :named(_, value)
-      and value.size <= 1_000
-      and if clue.place is :in_group(_, group_value) { group_value.size <= 1_000 }
-  }
-}
-
-pub spec fn are_in_reach(tree: Tree, target: Node, clues: [Clue], reach: Int) -> Bool {
-  every clue in clues { is_in_reach(tree, target, tree.to_id_clue(clue), reach) }
-}
+import ./vocabulary { Vocabulary, allows, is_ordinary_name }
 
 spec fn has_position(pool: [RatedClue]) -> Bool {
   any rated in pool { rated.clue.fact is :position(_) }
-}
-
-// Whether all that the reach lets us say of the target, apart from positions, is true of another
-// node too.
-pub spec fn has_twin(tree: Tree, target: Node, reach: Int) -> Bool {
-  has_twin_in(tree, target, reach, :depth)
-}
-
-spec fn has_twin_in(tree: Tree, target: Node, reach: Int, vocabulary: Vocabulary) -> Bool {
-  any twin in 0..tree.size() {
-    twin != target and every clue: IdClue {
-      if allows(tree, vocabulary, clue) and is_usable(tree, target, clue, reach) {
-        holds(tree, twin, clue)
-      }
-    }
-  }
-}
-
-// Whether the ordinary names in reach are all true of another node too, or there are none.
-pub spec fn lacks_ordinary_names(tree: Tree, target: Node, reach: Int) -> Bool {
-  has_twin_in(tree, target, reach, :ordinary_names) or every clue: IdClue {
-    not (is_ordinary_name(tree, clue) and is_usable(tree, target, clue, reach))
-  }
-}
-
-spec fn is_usable(tree: Tree, target: Node, clue: IdClue, reach: Int) -> Bool {
-  holds(tree, target, clue) and is_in_reach(tree, target, clue, reach)
-}
-
-pub spec fn are_independent(descriptions: [Description]) -> Bool {
-  every i in 0..descriptions.size {
-    every j in 0..i {
-      every clue in descriptions[i].clues { not overlaps(descriptions[j], clue) }
-    }
-  }
-}
-
-// Whether a description relies on any of the facts that a clue does.
-spec fn overlaps(description: Description, clue: Clue) -> Bool {
-  any other in description.clues {
-    mentions(other, clue.fact)
-      or (clue.place is :in_group(name, value) and mentions(other, :named(name, value)))
-  }
-}
-
-pub spec fn mentions(clue: Clue, fact: Fact) -> Bool {
-  clue.fact == fact or (clue.place is :in_group(name, value) and fact == :named(name, value))
 }
 
 // The clues of one description, before they're spelled out.
@@ -252,25 +178,6 @@ fn is_group_by(place: IdPlace, fact: IdFact) -> Bool {
   place is :in_group(name) and fact == :named(name)
 }
 
-// What a description may mention. Each of these adds to the one before.
-type Vocabulary = ordinary_names | names | depth | positions
-
-fn allows(tree: Tree, vocabulary: Vocabulary, clue: IdClue) -> Bool {
-  match vocabulary {
-    :ordinary_names => is_ordinary_name(tree, clue)
-    :names => clue.fact is :named(_)
-    :depth => clue.fact is not :position(_)
-    :positions => true
-  }
-}
-
-// Whether the clue is about a named feature, and mentions none that's long.
-fn is_ordinary_name(tree: Tree, clue: IdClue) -> Bool {
-  clue.fact is :named(_)
-    and not tree.is_long(clue.fact)
-    and not (clue.place is :in_group(name) and tree.is_long(:named(name)))
-}
-
 // The clues that may be used for a target, and some of them that single it out.
 type Start { tree: read Tree, target: Node, pool: List<RatedClue>, chosen: List<RatedClue> }
   claim is_solution(@tree, @target, @pool, @chosen)
@@ -371,17 +278,6 @@ fn description_of(tree: Tree, solution: [RatedClue]) -> Description {
   // The node's own clues come first, which is how a person would say it.
   clues = solution.map(rated => tree.spell(rated.clue)).sorted_by(clue => clue.place != :up(0))
   Description { clues, weight }
-}
-
-pub proof fn ordinary_names_will_do(tree: Tree, target: Node, reach: Int, clues: [Clue]) {
-  require target < tree.size() and clues.size > 0 and are_ordinary_names(clues)
-  require singles_out(tree, target, clues) and are_in_reach(tree, target, clues, reach)
-  claim not lacks_ordinary_names(tree, target, reach)
-
-  prove every clue in clues {
-    is_ordinary_name(tree, tree.to_id_clue(clue))
-      and is_usable(tree, target, tree.to_id_clue(clue), reach)
-  }
 }
 
 proof fn rival_is_a_twin(

@@ -1,4 +1,4 @@
-import ./clue { Place }
+import ./clue { Clue, Place }
 import ./tree { Feature }
 
 fn named(place: Place, name: Str, value: Str) -> Clue { Clue { place, fact: :named(name, value) } }
@@ -153,10 +153,6 @@ test "a description that's hard to make cheaper leaves budget for the next" {
 
   expect describe(tree, 0, Options { budget: 60 }).descriptions.size == 2
   expect describe(tree, 0, Options { budget: 59 }).descriptions.size == 1
-}
-
-test "the defaults are those in the README" {
-  expect Options {} == Options { max_descriptions: 3, budget: 2_000, reach: 100 }
 }
 
 test "two equal chains don't take a clue for each level" {

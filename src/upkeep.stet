@@ -2,19 +2,12 @@
 import ./address { Address, Description }
 import ./clue { Clue, Fact }
 import ./matching { fits, nodes_fitting }
-import ./search {
-  Options, are_in_reach, are_independent, describe, has_twin, mentions, singles_out, uses_position,
+import ./options { Options }
+import ./rules {
+  are_in_reach, are_independent, has_twin, is_good, mentions, singles_out, uses_position,
 }
+import ./search { describe }
 import ./tree { Node, Tree }
-
-// The rules that always hold of an address, in the tree that it was made from.
-pub spec fn is_good(tree: Tree, target: Node, address: Address, reach: Int) -> Bool {
-  (every each in address.descriptions { singles_out(tree, target, each.clues) })
-    and are_independent(address.descriptions)
-    and every each in address.descriptions {
-      if uses_position(each.clues) { has_twin(tree, target, reach) }
-    }
-}
 
 // What's returned counts as made from this tree, so it isn't enough that the target still fits.
 pub fn refresh(tree: Tree, target: Node, saved: Address, options: Options) -> Address {
