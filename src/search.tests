@@ -1,4 +1,5 @@
-import ./clue { Clue, Place }
+import ./address { Description }
+import ./clue { Clue, Place, Stability }
 import ./tree { Feature }
 
 fn named(place: Place, name: Str, value: Str) -> Clue { Clue { place, fact: :named(name, value) } }
@@ -139,7 +140,7 @@ test "making a description cheaper uses half of the budget, rounded up" {
   tree = lettered([90; 9], ["abcdefgh", "i"])
   pool = pool_of(tree, 0, 100, :names)
   budget = each(1..=16)
-  solutions = solutions_from(Start { tree, target: 0, pool, chosen: pool }, Options { budget })
+  solutions = solutions_from(Start { tree, target: 0, pool, solution: pool }, Options { budget })
   expect solutions[0].size == 10 - (budget + 1) / 2
 }
 
