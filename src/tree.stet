@@ -2,6 +2,8 @@
 import ./clue { Clue, Fact, Place, Stability }
 import ./ids { IdClue, IdFact, IdPlace, NameId }
 
+part tree_jumps
+
 // Nodes are numbered from 0, in the order that they were added to their tree.
 pub type Node = Size
 
@@ -14,9 +16,6 @@ pub data RatedFact { fact: IdFact, stability: Stability }
 const unrated: Stability = 1
 
 const max_ordinary_bytes = 1_000
-
-// A shortcut to the ancestor that's `levels` up.
-type Jump { to: Node, levels: Size } where levels > 0
 
 type Entry {
   parent: Node?,
@@ -74,6 +73,7 @@ pub type Tree {
     }
   }
 
+  // Each jump is a true shortcut, as tree_jumps.stet makes them.
   claim every entry in @entries {
     if entry.jump is some(jump) {
       entry.parent is some(parent) and is_jump_via(@entries, parent, jump)
@@ -90,16 +90,6 @@ spec fn is_known(names: Names, fact: IdFact) -> Bool {
 
 spec fn is_listed(holders: Map<IdFact, List<Node>>, fact: IdFact, node: Node) -> Bool {
   holders.get(fact) is some(nodes) and nodes.has(node)
-}
-
-// A jump goes to the parent, or on from there by two more jumps.
-spec fn is_jump_via(entries: [Entry], parent: Node, jump: Jump) -> Bool {
-  if jump.levels == 1 { return jump.to == parent }
-  first = entries.get(parent)?.jump else return false
-  second = entries.get(first.to)?.jump else return false
-  jump.to == second.to
-    and second.to <= first.to <= parent
-    and jump.levels == 1 + first.levels + second.levels
 }
 
 pub fn Tree.new() -> Tree {
@@ -216,18 +206,6 @@ fn list_holder(edit holders: Map<IdFact, List<Node>>, holder: Node, facts: [Rate
   }
 
   for rated in facts { holders.get_or_insert(rated.fact, []).push(holder) }
-}
-
-// Two jumps of the same length in a row merge into one, as the digits of a skew binary number do.
-// Any ancestor is then a logarithmic number of steps away.
-fn Tree.jump_from_child_of(self, parent: Node) -> Jump {
-  if @entries[parent].jump is some(first)
-      and @entries[first.to].jump is some(second)
-      and first.levels == second.levels {
-    return Jump { to: second.to, levels: 1 + first.levels + second.levels }
-  }
-
-  Jump { to: parent, levels: 1 }
 }
 
 fn facts_from(
@@ -382,47 +360,11 @@ internal fn Tree.flags(self, fact: IdFact) -> List<Bool> {
   flags
 }
 
-// Returns the node that's `levels` above this one, or none if the tree doesn't go that high.
-internal fn Tree.ancestor(self, node: Node, levels: Size) -> Node? {
-  require node < @size()
-  claim result == @above(node, levels)
-
-  var at = node, left = levels
-  while left > 0 {
-    decreases left
-    invariant at < @size() and @above(at, left) == @above(node, levels)
-
-    if @entries[at].jump is some(jump) and jump.levels <= left {
-      proof jump_is_a_shortcut(self, at, left)
-      at = jump.to
-      left -= jump.levels
-    } else {
-      at = try @parent(at)
-      left -= 1
-    }
-  }
-
-  at
-}
-
 internal spec fn Tree.above(self, node: Int, levels: Int) -> Node? {
   claim if result is some(ancestor) { ancestor <= node < @size() }
 
   if not 0 <= node < @size() { return none }
   if levels <= 0 { node } else { @above(try @parent(node), levels - 1) }
-}
-
-proof fn jump_is_a_shortcut(tree: Tree, node: Node, levels: Int) {
-  require node < tree.size()
-  decreases node
-  claim if tree.entries[node].jump is some(jump) and jump.levels <= levels {
-    tree.above(node, levels) == tree.above(jump.to, levels - jump.levels)
-  }
-
-  if tree.entries[node].parent is some(parent) and tree.entries[parent].jump is some(first) {
-    jump_is_a_shortcut(tree, parent, levels - 1)
-    jump_is_a_shortcut(tree, first.to, levels - 1 - first.levels)
-  }
 }
 
 // Returns a fact that's true some levels above `node`, and not that far above `other`.
