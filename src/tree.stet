@@ -2,7 +2,7 @@
 import ./clue { Clue, Fact, Place, Stability }
 import ./ids { IdClue, IdFact, IdPlace, NameId }
 
-part tree_jumps
+part tree_jumps, tree_names
 
 // Nodes are numbered from 0, in the order that they were added to their tree.
 pub type Node = Size
@@ -14,8 +14,6 @@ pub data RatedFact { fact: IdFact, stability: Stability }
 
 // The tree's shape is trusted least, unless the user rates it.
 const unrated: Stability = 1
-
-const max_ordinary_bytes = 1_000
 
 type Entry {
   parent: Node?,
@@ -30,9 +28,6 @@ type Entry {
     if rated.fact is :position(index) { index == @position }
   }
 
-// The name and value of each named feature, at the position that's its id.
-type Names = Map<(Text, Text), ()>
-
 // `holders` lists the nodes that have each fact, so that a pass over the tree looks at no others.
 pub type Tree {
   entries: List<Entry>,
@@ -40,6 +35,7 @@ pub type Tree {
   names: Names,
   holders: Map<IdFact, List<Node>>,
 }
+  // Every id that a node has is in the table, which tree_names.stet keeps.
   claim every entry in @entries {
     every rated in entry.facts { is_known(@names, rated.fact) }
   }
@@ -84,14 +80,6 @@ pub type Tree {
     if entry.jump is some(jump) { jump.to + jump.levels <= node }
   }
 
-spec fn is_known(names: Names, fact: IdFact) -> Bool {
-  if fact is :named(id) { id < names.size } else { true }
-}
-
-spec fn is_listed(holders: Map<IdFact, List<Node>>, fact: IdFact, node: Node) -> Bool {
-  holders.get(fact) is some(nodes) and nodes.has(node)
-}
-
 pub fn Tree.new() -> Tree {
   claim result.size() == 0
 
@@ -99,6 +87,50 @@ pub fn Tree.new() -> Tree {
 }
 
 pub fn Tree.size(self) -> Size { @entries.size }
+
+// Adds a node as the last child of `parent`, or as a root if that's none.
+pub fn Tree.add(edit self, parent: Node?, features: [Feature]) -> ignorable Node {
+  require if parent is some(node) { node < @size() }
+  claim result == (old self).size() and @size() == result + 1
+  claim never panics
+
+  // The new node has what the caller gave and nothing else, and comes after its earlier siblings.
+  claim @parent(result) == parent
+  claim @name_count(result) == features.count(feature => feature is :named(_, _, _))
+  claim every fact: Fact {
+    every stability: Stability {
+      @rates(result, fact, stability)
+        == is_given(fact, stability, parent, (old self).count_under(parent), features)
+    }
+  }
+
+  claim every other: Node? {
+    @count_under(other) == (old self).count_under(other) + if other == parent { 1 } else { 0 }
+  }
+
+  // The earlier nodes keep their parents, and the ids and ratings of their facts.
+  claim every node in 0..result {
+    @parent(node) == (old self).parent(node) and @facts(node) == (old self).facts(node)
+  }
+
+  // That would still hold if an id now stood for other text. So this says that they have the same
+  // facts when those are looked up by text, even one that the new node is the first to have.
+  claim every node in 0..result {
+    every fact: Fact {
+      @has(node, @to_id_fact(fact)) == (old self).has(node, (old self).to_id_fact(fact))
+    }
+  }
+
+  jump = parent.map(node => @jump_from_child_of(node))
+  position = if parent is some(node) { @entries[node].child_count } else { @root_count }
+  facts = facts_from(edit @names, parent, position, features)
+  proof new_names_match_no_old_id(old @names, @names)
+  if parent is some(node) { @entries[node].child_count += 1 } else { @root_count += 1 }
+
+  list_holder(edit @holders, @entries.size, facts)
+  @entries.push(Entry { parent, position, jump, facts })
+  @entries.size - 1
+}
 
 // How many nodes have this parent. With none, it counts the roots.
 internal spec fn Tree.count_under(self, parent: Node?) -> Int {
@@ -127,85 +159,6 @@ internal spec fn is_given(
 
 internal spec fn Tree.rates(self, node: Node, fact: Fact, stability: Stability) -> Bool {
   node < @size() and @facts(node).has(RatedFact { fact: @to_id_fact(fact), stability })
-}
-
-// Adds a node as the last child of `parent`, or as a root if that's none.
-pub fn Tree.add(edit self, parent: Node?, features: [Feature]) -> ignorable Node {
-  require if parent is some(node) { node < @size() }
-  claim result == (old self).size() and @size() == result + 1
-  claim never panics
-
-  // The new node has what the caller gave and nothing else, and comes after its earlier siblings.
-  claim @parent(result) == parent
-  claim @name_count(result) == features.count(feature => feature is :named(_, _, _))
-  claim every fact: Fact {
-    every stability: Stability {
-      @rates(result, fact, stability)
-        == is_given(fact, stability, parent, (old self).count_under(parent), features)
-    }
-  }
-
-  claim every other: Node? {
-    @count_under(other) == (old self).count_under(other) + if other == parent { 1 } else { 0 }
-  }
-
-  // The earlier nodes are as they were.
-  claim every node in 0..result {
-    @parent(node) == (old self).parent(node) and @facts(node) == (old self).facts(node)
-  }
-
-  claim every node in 0..result {
-    every fact: Fact {
-      @has(node, @to_id_fact(fact)) == (old self).has(node, (old self).to_id_fact(fact))
-    }
-  }
-
-  jump = parent.map(node => @jump_from_child_of(node))
-  position = if parent is some(node) { @entries[node].child_count } else { @root_count }
-  facts = facts_from(edit @names, parent, position, features)
-  proof new_names_match_no_old_id(old @names, @names)
-  if parent is some(node) { @entries[node].child_count += 1 } else { @root_count += 1 }
-
-  list_holder(edit @holders, @entries.size, facts)
-  @entries.push(Entry { parent, position, jump, facts })
-  @entries.size - 1
-}
-
-// Whether each name still has the id that it had.
-spec fn keeps_ids(before: Names, after: Names) -> Bool { before.keys().is_prefix_of(after.keys()) }
-
-proof fn new_names_match_no_old_id(before: Names, after: Names) {
-  require keeps_ids(before, after)
-  claim every fact: Fact {
-    id_fact_in(after, fact) == id_fact_in(before, fact)
-      or not (is_known(before, id_fact_in(after, fact))
-        or is_known(before, id_fact_in(before, fact)))
-  }
-}
-
-// A feature that isn't listed gets an id that no node has.
-fn id_in(names: Names, name: Str, value: Str) -> NameId {
-  names.position((name, value)) else names.size
-}
-
-fn id_fact_in(names: Names, fact: Fact) -> IdFact {
-  match fact {
-    :named(name, value) => :named(id_in(names, name, value))
-    :position(index) => :position(index)
-    :root => :root
-  }
-}
-
-fn list_holder(edit holders: Map<IdFact, List<Node>>, holder: Node, facts: [RatedFact]) {
-  claim every fact: IdFact {
-    every node: Node {
-      is_listed(holders, fact, node)
-        == (is_listed(old holders, fact, node)
-          or (node == holder and facts.any(rated => rated.fact == fact)))
-    }
-  }
-
-  for rated in facts { holders.get_or_insert(rated.fact, []).push(holder) }
 }
 
 fn facts_from(
@@ -243,75 +196,6 @@ fn facts_from(
   facts
 }
 
-// A name that's new gets the next id.
-fn rated_fact(edit names: Names, feature: Feature, position: Size) -> RatedFact {
-  claim keeps_ids(old names, names) and stands_for(result, feature, position, names)
-
-  match feature {
-    :named(name, value, stability) => RatedFact {
-      fact: :named(names.position_or_insert((name, value), ())),
-      stability,
-    }
-    :position(stability) => RatedFact { fact: :position(position), stability }
-  }
-}
-
-spec fn stands_for(rated: RatedFact, feature: Feature, position: Size, names: Names) -> Bool {
-  match feature {
-    :named(name, value, stability) => rated.stability == stability
-      and rated.fact is :named(id)
-      and id < names.size
-      and names.key_at(id) == (name, value)
-    :position(stability) => rated == RatedFact { fact: :position(position), stability }
-  }
-}
-
-internal spec fn Tree.knows(self, fact: IdFact) -> Bool { is_known(@names, fact) }
-
-// Whether it's a feature whose value would make an address bulky, as a data URL would.
-internal fn Tree.is_long(self, fact: IdFact) -> Bool {
-  fact is :named(id) and id < @names.size and @names.key_at(id).1.size > max_ordinary_bytes
-}
-
-internal fn Tree.has_long_names(self) -> Bool {
-  @names.any(((_, value), _) => value.size > max_ordinary_bytes)
-}
-
-internal fn Tree.to_id_fact(self, fact: Fact) -> IdFact { id_fact_in(@names, fact) }
-
-internal fn Tree.to_id_clue(self, clue: Clue) -> IdClue {
-  place: IdPlace = match clue.place {
-    :up(levels) => :up(levels)
-    :any_ancestor => :any_ancestor
-    :below => :below
-    :in_group(name, value) => :in_group(id_in(@names, name, value))
-  }
-
-  IdClue { place, fact: @to_id_fact(clue.fact) }
-}
-
-// Puts the text back in a clue about this tree's features.
-internal fn Tree.spell(self, clue: IdClue) -> Clue {
-  require if clue.fact is :named(id) { id < @names.size }
-  require if clue.place is :in_group(id) { id < @names.size }
-  claim @to_id_clue(result) == clue
-
-  place: Place = match clue.place {
-    :up(levels) => :up(levels)
-    :any_ancestor => :any_ancestor
-    :below => :below
-    :in_group(id) => :in_group(@names.key_at(id).0, @names.key_at(id).1)
-  }
-
-  fact: Fact = match clue.fact {
-    :named(id) => :named(@names.key_at(id).0, @names.key_at(id).1)
-    :position(index) => :position(index)
-    :root => :root
-  }
-
-  Clue { place, fact }
-}
-
 internal fn Tree.parent(self, node: Node) -> Node? {
   require node < @size()
   claim if result is some(parent) { parent < node }
@@ -340,26 +224,6 @@ internal fn Tree.has(self, node: Node, fact: IdFact) -> Bool {
   @facts(node).any(rated => rated.fact == fact)
 }
 
-// Returns the nodes that have the fact. One that has it twice is listed twice.
-internal fn Tree.holders_of(self, fact: IdFact) -> [Node] {
-  claim every node: Node { result.has(node) == (node < @size() and @has(node, fact)) }
-
-  if @holders.get(fact) is some(nodes) { nodes } else { [] }
-}
-
-// Says for each node whether it has the fact.
-internal fn Tree.flags(self, fact: IdFact) -> List<Bool> {
-  claim result.size == @size()
-  claim every node in 0..@size() { result[node] == @has(node, fact) }
-
-  var flags = List.filled(@size(), false)
-  if @holders.get(fact) is some(nodes) {
-    for node in nodes { flags[node] = true }
-  }
-
-  flags
-}
-
 internal spec fn Tree.above(self, node: Int, levels: Int) -> Node? {
   claim if result is some(ancestor) { ancestor <= node < @size() }
 
@@ -380,4 +244,40 @@ internal spec fn Tree.difference(self, node: Node, other: Node) -> (Int, IdFact)
   other_parent = @parent(other) else return (1, :position(@entries[parent].position))
   (levels, fact) = @difference(parent, other_parent)
   (levels + 1, fact)
+}
+
+spec fn is_listed(holders: Map<IdFact, List<Node>>, fact: IdFact, node: Node) -> Bool {
+  holders.get(fact) is some(nodes) and nodes.has(node)
+}
+
+fn list_holder(edit holders: Map<IdFact, List<Node>>, holder: Node, facts: [RatedFact]) {
+  claim every fact: IdFact {
+    every node: Node {
+      is_listed(holders, fact, node)
+        == (is_listed(old holders, fact, node)
+          or (node == holder and facts.any(rated => rated.fact == fact)))
+    }
+  }
+
+  for rated in facts { holders.get_or_insert(rated.fact, []).push(holder) }
+}
+
+// Returns the nodes that have the fact. One that has it twice is listed twice.
+internal fn Tree.holders_of(self, fact: IdFact) -> [Node] {
+  claim every node: Node { result.has(node) == (node < @size() and @has(node, fact)) }
+
+  if @holders.get(fact) is some(nodes) { nodes } else { [] }
+}
+
+// Says for each node whether it has the fact.
+internal fn Tree.flags(self, fact: IdFact) -> List<Bool> {
+  claim result.size == @size()
+  claim every node in 0..@size() { result[node] == @has(node, fact) }
+
+  var flags = List.filled(@size(), false)
+  if @holders.get(fact) is some(nodes) {
+    for node in nodes { flags[node] = true }
+  }
+
+  flags
 }
