@@ -65,6 +65,8 @@ pub fn nodes_fitting(tree: Tree, clues: [Clue]) -> List<Node> {
   nodes
 }
 
+// Keeps the nodes that the clue is true of. It's inline so that its indexes are proved from what
+// the caller knows of `nodes`. A `require` to say that would cost a pass over them for each clue.
 inline fn narrowed(tree: Tree, nodes: [Node], clue: IdClue) -> List<Node> {
   claim every node in result { nodes.has(node) and holds(tree, node, clue) }
   claim every node in nodes {

@@ -22,6 +22,7 @@ pub spec fn names_within(tree: Tree, node: Int) -> Int {
     .sum(other => if is_at_or_below(tree, other, node) { tree.name_count(other) } else { 0 })
 }
 
+// This repeats the limit as a bare number, so that a slip in the constant fails the proof.
 spec fn is_crowded(tree: Tree, group: Int, reach: Int) -> Bool {
   names_within(tree, group) > 8 * (reach + 1)
 }
@@ -40,6 +41,15 @@ pub spec fn is_in_reach(tree: Tree, node: Int, clue: IdClue, reach: Int) -> Bool
 // If only one node has the group's feature, `inside` that feature says as much, and costs no more.
 pub spec fn is_redundant(tree: Tree, clue: IdClue) -> Bool {
   clue.place is :in_group(name) and tree.holders_of(:named(name)).size == 1
+}
+
+// The named features that are below a node, each with its best rating.
+type Contents = Map<IdFact, Stability>
+
+spec fn are_contents_of(features: Contents, tree: Tree, node: Int) -> Bool {
+  every fact: IdFact {
+    features.has(fact) == (fact is :named(_) and contains(tree, node, fact))
+  }
 }
 
 spec fn is_nearby(tree: Tree, node: Int, clue: IdClue, reach: Int) -> Bool {
@@ -71,16 +81,15 @@ pub fn clues_nearby(tree: Tree, node: Node, reach: Reach) -> List<RatedClue> {
 
   if node < highest { return clues }
 
-  var top = node, contents = features_below(tree, points, node)
-  add_clues(edit clues, :below, contents, at_most: 100)
+  add_clues(edit clues, :below, features_below(tree, points, node), group_rating: none)
+
+  // One ancestor is often the group for several features in a row, so its contents are kept.
+  var last_group: Node? = none, contents: Contents? = none
   groups = groups_of(tree, node)
   for fact, group in groups {
-    invariant is_at_or_below(tree, node, top)
-    invariant every held: IdFact {
-      contents.has(held)
-        == (held is :named(_)
-          and contains(tree, top, held)
-          and (top == node or not is_crowded(tree, top, reach)))
+    invariant if last_group is some(top) {
+      (contents is none) == is_crowded(tree, top, reach)
+        and if contents is some(features) { are_contents_of(features, tree, top) }
     }
 
     invariant every clue: IdClue {
@@ -89,20 +98,24 @@ pub fn clues_nearby(tree: Tree, node: Node, reach: Reach) -> List<RatedClue> {
           and not (clue.place is :in_group(name) and _rest.has(:named(name))))
     }
 
-    if group.node < highest or tree.holders_of(fact).size == 1 { continue }
     :named(name) = fact else continue
-
-    // One ancestor is often the group for several features in a row.
-    if group.node != top {
-      top = group.node
-      is_small = count_names(tree, points, top) <= names_per_node * (i128(reach) + 1)
-      contents = if is_small { features_below(tree, points, top) } else { Map() }
+    if group.node < highest or makes_redundant_clues(tree, fact) { continue }
+    if group.node != last_group {
+      last_group = group.node
+      contents = contents_unless_crowded(tree, points, group.node, reach)
     }
 
-    add_clues(edit clues, :in_group(name), contents, at_most: group.stability)
+    if contents is some(features) {
+      add_clues(edit clues, :in_group(name), features, group_rating: group.stability)
+    }
   }
 
   clues
+}
+
+// Whether `inside` a group's feature would do as well as any group clue that starts with it.
+fn makes_redundant_clues(tree: Tree, group_fact: IdFact) -> Bool {
+  tree.holders_of(group_fact).size == 1
 }
 
 proof fn groups_are_not_empty(tree: Tree) {
@@ -144,7 +157,21 @@ fn highest_in_reach(points: [Int], reach: Reach) -> Size {
   0
 }
 
-// Counts the named features of a node on the path and of those below it.
+// Returns what a group on the path contains, or none if it has too many features to be in reach.
+fn contents_unless_crowded(tree: Tree, points: [Int], group: Node, reach: Reach) -> Contents? {
+  require points.size == tree.size()
+  claim if every other, point in points { is_below(tree, other, group) == (point >= group) } {
+    (result is none) == is_crowded(tree, group, reach)
+      and if result is some(features) { are_contents_of(features, tree, group) }
+  }
+
+  // The reach may be the largest Int, so the limit needs a wider type.
+  if count_names(tree, points, group) > names_per_node * (i128(reach) + 1) { return none }
+  features_below(tree, points, group)
+}
+
+// Counts the named features of a node on the path and of those below it. No real tree has more than
+// an Int can count, but it takes an i128 to prove that a sum of sizes never overflows.
 fn count_names(tree: Tree, points: [Int], step: Node) -> i128 {
   require points.size == tree.size()
   claim if every other, point in points { is_below(tree, other, step) == (point >= step) } {
@@ -159,8 +186,8 @@ fn count_names(tree: Tree, points: [Int], step: Node) -> i128 {
   count
 }
 
-// Returns the named features that are below a node on the path, each with its best rating.
-fn features_below(tree: Tree, points: [Int], step: Node) -> Map<IdFact, Stability> {
+// Returns what a node on the path contains.
+fn features_below(tree: Tree, points: [Int], step: Node) -> Contents {
   require points.size == tree.size()
   claim every fact: IdFact {
     result.has(fact)
@@ -168,7 +195,7 @@ fn features_below(tree: Tree, points: [Int], step: Node) -> Map<IdFact, Stabilit
         and any node, point in points { point >= step and tree.has(node, fact) })
   }
 
-  var features = Map<IdFact, Stability>()
+  var features = Contents()
   for node, point in points {
     if point < step { continue }
     for rated in tree.facts(node) {
@@ -181,11 +208,13 @@ fn features_below(tree: Tree, points: [Int], step: Node) -> Map<IdFact, Stabilit
   features
 }
 
+// Adds a clue about each feature. A group clue also relies on the group's own feature, so it goes
+// by the lower of the two ratings.
 fn add_clues(
   edit clues: List<RatedClue>,
   place: IdPlace,
-  features: Map<IdFact, Stability>,
-  at_most: Stability,
+  features: Contents,
+  group_rating: Stability?,
 ) {
   require every fact, _ in features { fact is :named(_) }
   claim every clue: IdClue {
@@ -196,7 +225,8 @@ fn add_clues(
 
   for fact, stability in features {
     clue = IdClue { place, fact }
-    clues.push(RatedClue { clue, stability: stability_at(place, min(stability, at_most)) })
+    lowest = if group_rating is some(rating) { min(stability, rating) } else { stability }
+    clues.push(RatedClue { clue, stability: stability_at(place, lowest) })
   }
 }
 

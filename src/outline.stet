@@ -32,7 +32,8 @@ pub spec fn Outline.is_true(self, node: Int, clue: Clue) -> Bool {
   }
 }
 
-// Whether a description of the node may use the clue.
+// Whether a description of the node may use the clue. The limit is a bare number, so that it can't
+// change along with the code's constant.
 pub spec fn Outline.is_in_reach(self, node: Int, clue: Clue, reach: Int) -> Bool {
   match clue.place {
     :up(_) | :any_ancestor => true
