@@ -38,8 +38,11 @@ pub fn describe(tree: Tree, target: Node, options: Options = Options {}) -> Addr
   Address { descriptions: solutions.map(solution => description_of(tree, solution)) }
 }
 
+// The clues of one description, before they're spelled out.
+type Solution = List<RatedClue>
+
 // The clues that may be used for a target, and some of them that single it out.
-type Start { tree: read Tree, target: Node, pool: List<RatedClue>, solution: List<RatedClue> }
+type Start { tree: read Tree, target: Node, pool: List<RatedClue>, solution: Solution }
   claim is_solution(@tree, @target, @pool, @solution)
   claim every rated in @pool { holds(@tree, @target, rated.clue) }
 
@@ -89,9 +92,6 @@ fn solve_with(tree: Tree, target: Node, reach: Reach, vocabulary: Vocabulary) ->
   solution = try greedy.solve(tree, target, pool)
   Start { tree, target, pool, solution }
 }
-
-// The clues of one description, before they're spelled out.
-type Solution = List<RatedClue>
 
 // Whether none of the solutions relies on a fact that the clue does.
 spec fn is_unused(solutions: [Solution], clue: IdClue) -> Bool {
