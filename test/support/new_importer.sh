@@ -4,6 +4,7 @@ package=$PWD
 scratch=$(mktemp -d)
 trap 'rm -rf "$scratch"' EXIT
 
-stet new "$scratch/app" tool empty > /dev/null
+mkdir "$scratch/app"
 cd "$scratch/app"
+stet new . tool empty > /dev/null
 stet add "$package" tools/landmark
