@@ -160,7 +160,7 @@ In the simulated redesign in tests/durability.tests, 600 nodes fare like this:
 - A version of this package from before the clues about contents can't read an address that has one.
 
 ### Speed
-With the defaults, `describe` takes about 5 ms on a page of 5,000 nodes, and under 1 ms on a cart of that size. The slowest such page in test/small_pages.stet, whose wrappers are nested 100 deep, takes about 35 ms. It takes a few tenths of a second on 100,000 nodes, and a few seconds on a million. A tree of long chains takes up to ten times as long, and one whose nodes need 15 or more clues up to four times. `find` takes about a tenth of a second on a million nodes. `refresh` takes about as long as `find` if it keeps an address that has no position, and otherwise up to a `find` and a `describe` together.
+With the defaults, `describe` takes about 5 ms on a page of 5,000 nodes, and under 1 ms on a cart of that size. The slowest such page in test/small_pages.stet, whose wrappers are nested 100 deep, takes about 10 ms. It takes a few tenths of a second on 100,000 nodes, and a few seconds on a million. A tree of long chains takes up to ten times as long, and one whose nodes need 15 or more clues up to four times. `find` takes about a tenth of a second on a million nodes. `refresh` takes about as long as `find` if it keeps an address that has no position, and otherwise up to a `find` and a `describe` together.
 
 With the defaults, describing or refreshing in a tree of up to 200 nodes and 20,000 features takes under 2 seconds and 500 MB, and usually a few hundredths of a second. There's a group clue for each pair of an ancestor's feature and one below it, so time and memory can grow with the square of the reach. On a varied page of 100,000 nodes, a reach that covers it all takes half a second.
 

@@ -7,7 +7,7 @@ import ./support/features { noisy_features, varied_features }
 
 const size = 5_000
 
-// The slowest of these pages takes about 35 ms, so this leaves room for a slow or busy machine.
+// This is many times what any of these pages takes, to leave room for a slow or busy machine.
 const time_limit = 250ms
 
 // The cards and the wrappers come in blocks of 100 nodes, which is as much as the reach allows.
